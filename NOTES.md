@@ -1,0 +1,17 @@
+# Notes
+
+## Open questions
+SPEC.md is a brief, so these were decided here.
+
+- **What is the logger's format?** None was given, so FORMAT.md defines one. Files from a real logger would need the old codec and the new unpacker changed to match.
+- **How soon after a switch is too soon?** Each file says how many samples its logger takes to settle. The count starts with the sample that follows the marker.
+- **Is the first marker after damage a switch?** The range before it is unknown, and a switch may have been lost, so it's treated as one. So is a channel's first marker in the file. That can leave out a few good samples, but never lets in an unsettled one.
+
+## Rules that must always hold
+1. Raw counts agree exactly with the old unpacker.
+2. Repacking a healthy file restores its bytes.
+3. A clipped or unsettled sample never counts as a measured peak.
+4. After damage, a channel has no values until its range is stated again.
+5. A value uses the range and zero correction that were last stated for its own channel.
+6. No measured sample is below its channel's minimum or above its maximum.
+7. A damaged file is never passed off as healthy.
