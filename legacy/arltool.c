@@ -1,0 +1,119 @@
+/* The old command. `arltool pack` turns a listing into a logger file, and `arltool unpack` lists
+ * the sound blocks of one. Both read standard input and write standard output.
+ *
+ * A listing has a heading, and then a line for each frame. A marker is written as [RANGE,ZERO]:
+ *
+ *     run 7 channels 2 settling 2
+ *     [2V,3]120 [20mV,0]-5
+ *     121 -4
+ */
+#include <errno.h>
+#include <stdio.h>
+#include <stdlib.h>
+#include <string.h>
+
+#include "arl.h"
+
+static const char *const range_names[ARL_RANGES] = {"20mV", "200mV", "2V", "20V", "200V"};
+
+static void die(const char *message) {
+  fprintf(stderr, "arltool: %s\n", message);
+  exit(1);
+}
+
+/* Returns all of standard input, followed by a zero byte. */
+static char *read_input(size_t *size) {
+  char *input = NULL;
+  *size = 0;
+  for (size_t room = 65536;; room *= 2) {
+    input = realloc(input, room + 1);
+    if (!input) die("out of memory");
+    *size += fread(input + *size, 1, room - *size, stdin);
+    if (*size < room) break;
+  }
+  if (ferror(stdin)) die("can't read the input");
+  input[*size] = 0;
+  return input;
+}
+
+static void skip_spaces(char **text) { *text += strspn(*text, " \t\r\n"); }
+
+static int accept(char **text, const char *word) {
+  skip_spaces(text);
+  if (strncmp(*text, word, strlen(word)) != 0) return 0;
+  *text += strlen(word);
+  return 1;
+}
+
+/* Reads `prefix`, and then a number from `low` to `high`. */
+static int read_number(char **text, const char *prefix, int low, int high) {
+  if (!accept(text, prefix)) die("a heading or a marker is malformed");
+  char *start = *text;
+  errno = 0;
+  long number = strtol(start, text, 10);
+  if (*text == start) die("expected a number");
+  if (errno != 0 || number < low || number > high) die("a number is out of range");
+  return (int)number;
+}
+
+static struct arl_sample read_sample(char **text) {
+  struct arl_sample sample = {0, ARL_NO_MARKER, 0};
+  if (accept(text, "[")) {
+    for (sample.range = 0; !accept(text, range_names[sample.range]);) {
+      if (++sample.range == ARL_RANGES) die("there's no such range");
+    }
+    sample.zero = read_number(text, ",", -ARL_FULL_SCALE, ARL_FULL_SCALE);
+    if (!accept(text, "]")) die("a marker isn't closed");
+  }
+  sample.count = read_number(text, "", -ARL_FULL_SCALE, ARL_FULL_SCALE);
+  return sample;
+}
+
+static void write_block(struct arl_block *block) {
+  uint8_t bytes[ARL_MAX_BLOCK_BYTES];
+  size_t size = arl_pack(block, bytes);
+  if (size == 0) die("the last frame is incomplete");
+  fwrite(bytes, 1, size, stdout);
+  block->number++;
+  block->sample_count = 0;
+}
+
+static void pack(char *text, const char *end) {
+  struct arl_block block = {0};
+  block.run = (uint16_t)read_number(&text, "run", 0, UINT16_MAX);
+  block.channels = (uint8_t)read_number(&text, "channels", 1, ARL_MAX_CHANNELS);
+  block.settling = (uint8_t)read_number(&text, "settling", 0, UINT8_MAX);
+
+  for (skip_spaces(&text); text < end; skip_spaces(&text)) {
+    block.samples[block.sample_count++] = read_sample(&text);
+    if (block.sample_count == (size_t)block.channels * ARL_BLOCK_FRAMES) write_block(&block);
+  }
+  write_block(&block);
+}
+
+static void unpack(const uint8_t *file, size_t size) {
+  struct arl_block block;
+  size_t offset = 0;
+  for (int is_first = 1; arl_unpack(file, size, &offset, &block) > 0; is_first = 0) {
+    if (is_first) printf("run %d channels %d settling %d\n", block.run, block.channels, block.settling);
+    for (size_t i = 0; i < block.sample_count; i++) {
+      const struct arl_sample *sample = &block.samples[i];
+      if (sample->range != ARL_NO_MARKER) printf("[%s,%d]", range_names[sample->range], sample->zero);
+      printf("%d%c", sample->count, (i + 1) % block.channels == 0 ? '\n' : ' ');
+    }
+  }
+}
+
+int main(int argc, char **argv) {
+  int is_pack = argc == 2 && strcmp(argv[1], "pack") == 0;
+  int is_unpack = argc == 2 && strcmp(argv[1], "unpack") == 0;
+  if (!is_pack && !is_unpack) die("usage: arltool pack|unpack < INPUT > OUTPUT");
+
+  size_t size;
+  char *input = read_input(&size);
+  if (is_pack) pack(input, input + size);
+  if (is_unpack) unpack((const uint8_t *)input, size);
+  free(input);
+  if (fflush(stdout) != 0 || ferror(stdout)) die("can't write the output");
+  return 0;
+}

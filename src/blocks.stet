@@ -1,0 +1,28 @@
+// What a logger's file holds, as FORMAT.md describes it.
+
+pub const full_scale = 2047
+pub const max_channels = 16
+pub const frames_per_block = 64
+
+pub type Count = i16 where -full_scale <= it <= full_scale
+pub type ChannelCount = u8 where 1 <= it <= max_channels
+
+// A range's position is its number in a marker.
+pub table Range  | label: Str | microvolts_per_count: Int {
+  millivolts_20  | "20mV"     | 10
+  millivolts_200 | "200mV"    | 100
+  volts_2        | "2V"       | 1_000
+  volts_20       | "20V"      | 10_000
+  volts_200      | "200V"     | 100_000
+}
+
+pub data Marker { range: Range, zero: Count }
+pub data Sample { count: Count, marker: Marker? = none }
+
+// The part of a block's header that's the same throughout a recording.
+pub data Setup { run: u16, channels: ChannelCount, settling: u8 }
+
+pub data Block { setup: Setup, number: u32, samples: List<Sample> }
+
+// A sound block, which takes up the file's bytes in `start..end`.
+pub data Located { start: Size, end: Size, block: Block }
