@@ -24,5 +24,9 @@ pub data Setup { run: u16, channels: ChannelCount, settling: u8 }
 
 pub data Block { setup: Setup, number: u32, samples: List<Sample> }
 
+pub fn Block.frames(self) -> Size { @samples.size / @setup.channels }
+
+pub fn Block.first_frame(self) -> Size { Int(@number) * frames_per_block }
+
 // A sound block, which takes up the file's bytes in `start..end`.
 pub data Located { start: Size, end: Size, block: Block }
