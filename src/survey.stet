@@ -1,0 +1,75 @@
+// Reads a whole file, passing each sample to its channel and each reading to that channel's peaks.
+import ./blocks { Block, Count, Located }
+import ./channel { Channel, Reading }
+import ./peaks { Peaks }
+import ./sequence { Gap, Sequence }
+import ./unpack
+
+// One sample, and what was made of it. Channels count from 1.
+pub data Row { frame: Size, channel: Int, count: Count, reading: Reading }
+
+// There are no channels until a block has been accepted.
+pub type Survey {
+  sequence: Sequence = Sequence.new(),
+  channels: List<Channel> = [],
+  pub readonly peaks: List<Peaks> = [],
+  pub readonly gaps: List<Gap> = [],
+  pub readonly frames: Int = 0,
+}
+
+// Calls `visit` with every sample of the recording, in order.
+pub fn Survey.of<E>(file: [u8], visit: fn(Row) fails E) -> Survey {
+  var survey = Survey {}, offset: Size = 0
+  while unpack.next_block(file, offset) is some(found) {
+    if survey.admit(found) { survey.read_block(found.block, visit) }
+    offset = found.end
+  }
+
+  if survey.sequence.final_gap(file.size) is some(gap) { survey.gaps.push(gap) }
+  survey
+}
+
+pub fn Survey.is_healthy(self) -> Bool { @gaps.is_empty() }
+
+// Returns whether the block is part of the recording, and if so gets the channels ready for it.
+fn Survey.admit(edit self, found: Located) -> Bool {
+  // If any byte or block was skipped, that's reported, and no channel keeps its range.
+  spec is_next =
+    found.start == old @sequence.end and found.block.number == old @sequence.next_number
+  claim if result and not is_next { @gaps.size == old @gaps.size + 1 }
+  claim if result and not is_next {
+    every channel in @channels { channel.marker is none }
+  }
+
+  match @sequence.place(found) {
+    :stray => return false
+    :follows => {}
+    :after_gap(gap) => {
+      @gaps.push(gap)
+      for edit channel in @channels { channel.note_damage() }
+    }
+  }
+
+  if @channels.is_empty() {
+    setup = found.block.setup
+    @channels = List.filled(setup.channels, Channel.new(setup.settling))
+    @peaks = List.filled(setup.channels, Peaks.new())
+  }
+
+  true
+}
+
+fn Survey.read_block<E>(edit self, block: Block, visit: fn(Row) fails E) {
+  var frame = block.first_frame()
+  for samples in block.samples.chunks(block.setup.channels) {
+    for index, sample in samples {
+      reading = @channels[index].read(sample)
+      @peaks[index].add(frame, reading)
+      visit(Row { frame, channel: index + 1, count: sample.count, reading })
+    }
+
+    frame += 1
+  }
+
+  @frames += block.frames()
+}
