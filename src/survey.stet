@@ -16,9 +16,16 @@ pub type Survey {
   pub readonly gaps: List<Gap> = [],
   pub readonly frames: Int = 0,
 }
+  claim @peaks.size == @channels.size
+  claim @channels.size == (@sequence.setup?.channels else 0)
 
 // Calls `visit` with every sample of the recording, in order.
 pub fn Survey.of<E>(file: [u8], visit: fn(Row) fails E) -> Survey {
+  // A file is only healthy if its recording's last block was read, and nothing came after that.
+  claim if succeeds and result.is_healthy() {
+    result.sequence.has_ended and result.sequence.end == file.size
+  }
+
   var survey = Survey {}, offset: Size = 0
   while unpack.next_block(file, offset) is some(found) {
     if survey.admit(found) { survey.read_block(found.block, visit) }
@@ -33,6 +40,8 @@ pub fn Survey.is_healthy(self) -> Bool { @gaps.is_empty() }
 
 // Returns whether the block is part of the recording, and if so gets the channels ready for it.
 fn Survey.admit(edit self, found: Located) -> Bool {
+  claim if result { @sequence.setup == found.block.setup }
+
   // If any byte or block was skipped, that's reported, and no channel keeps its range.
   spec is_next =
     found.start == old @sequence.end and found.block.number == old @sequence.next_number
@@ -60,6 +69,8 @@ fn Survey.admit(edit self, found: Located) -> Bool {
 }
 
 fn Survey.read_block<E>(edit self, block: Block, visit: fn(Row) fails E) {
+  require @sequence.setup == block.setup
+
   var frame = block.first_frame()
   for samples in block.samples.chunks(block.setup.channels) {
     for index, sample in samples {
@@ -69,7 +80,6 @@ fn Survey.read_block<E>(edit self, block: Block, visit: fn(Row) fails E) {
     }
 
     frame += 1
+    @frames += 1
   }
-
-  @frames += block.frames()
 }

@@ -1,0 +1,59 @@
+// Turns a survey into text.
+import unicode { Align }
+import ./channel { Value }
+import ./peaks { Peak, Peaks }
+import ./sequence { Gap }
+import ./survey { Survey }
+
+type Volts = Decimal(6)
+
+const headings: List<Text> = [
+  "channel", "min V", "range", "frame", "max V", "range", "frame",
+  "measured", "clipped low", "clipped high", "unsettled", "no range",
+]
+
+pub fn peak_table(survey: Survey) -> Text {
+  var rows: List<List<Text>> = [headings]
+  for index, peaks in survey.peaks { rows.push(channel_cells(index + 1, peaks)) }
+  unicode.format_table(rows, List.filled(headings.size, Align.right)) + "\n{verdict(survey)}\n"
+}
+
+fn channel_cells(channel: Int, peaks: Peaks) -> List<Text> {
+  var cells: List<Text> = ["{channel}"]
+  cells.append(peak_cells(peaks.minimum))
+  cells.append(peak_cells(peaks.maximum))
+  for count in [
+    peaks.measured,
+    peaks.clipped_low,
+    peaks.clipped_high,
+    peaks.unsettled,
+    peaks.no_range,
+  ] {
+    cells.push("{count}")
+  }
+
+  cells
+}
+
+fn peak_cells(found: Peak?) -> List<Text> {
+  peak = found else return ["-", "-", "-"]
+  [volts(peak.value), peak.value.range.label, "{peak.frame}"]
+}
+
+fn volts(value: Value) -> Text { Volts.units(value.microvolts).text() }
+
+fn verdict(survey: Survey) -> Text {
+  frames = survey.frames.with_noun("frame", "frames")
+  if survey.is_healthy() { return "{frames} read. The file is healthy." }
+  "{frames} read. The file is damaged in {survey.gaps.size.with_noun("place", "places")}."
+}
+
+pub fn describe_gap(gap: Gap) -> Text {
+  loss = match gap.loss {
+    :nothing => "no frames lost"
+    :frames(first, last) => "frames {first} to {last} lost"
+    :frames_from(first) => "any frames from {first} on lost"
+  }
+
+  "damage at byte {gap.start}: {(gap.end - gap.start).with_noun("byte", "bytes")} skipped, {loss}"
+}
