@@ -6,6 +6,7 @@ must only panic explicitly
 import cli
 import io
 import system
+import ./cross_check
 import ./report
 import ./survey { Survey }
 
@@ -18,6 +19,7 @@ Command is cli.Cli
 const exit_damaged: u8 = 1
 const exit_unreadable: u8 = 2
 const exit_output_lost: u8 = 3
+const exit_disagreement: u8 = 4
 
 type Failure { exit_code: u8, message: Text }
 
@@ -28,7 +30,10 @@ fn read_file(source: cli.FileOrDash) -> List<u8> {
 }
 
 fn print_peaks(file: [u8]) -> Survey {
-  survey = Survey.of(file, _ => {})
+  // No table is printed unless the old code has agreed about this file.
+  claim before io.write_stdout(_) { cross_check.check(file) returned _ }
+
+  survey = cross_check.check(file).survey
   io.write_stdout(report.peak_table(survey))
   survey
 }
@@ -36,8 +41,18 @@ fn print_peaks(file: [u8]) -> Survey {
 fn run(command: Command) -> Survey {
   match command {
     :peaks(source) => print_peaks(read_file(source))
-  } catch io.Error(e) {
-    fail Failure { exit_code: exit_output_lost, message: "the output is incomplete: {e}" }
+  } catch e {
+    fail match e {
+      Failure(failure) => failure
+      io.Error(reason) => Failure {
+        exit_code: exit_output_lost,
+        message: "the output is incomplete: {reason}",
+      }
+      cross_check.Disagreement(reason) => Failure {
+        exit_code: exit_disagreement,
+        message: reason.text(),
+      }
+    }
   }
 }
 
