@@ -13,6 +13,8 @@ import ./survey { Survey }
 // Decodes an auto-ranging logger's file. If FILE is -, it reads standard input.
 type Command =
   | peaks(file: cli.FileOrDash)  // print each channel's measured minimum and maximum
+  | samples(file: cli.FileOrDash)  // list every sample as CSV, with its raw count and its status
+  | repack(file: cli.FileOrDash)  // write a healthy file to standard output, through the old packer
 
 Command is cli.Cli
 
@@ -30,17 +32,46 @@ fn read_file(source: cli.FileOrDash) -> List<u8> {
 }
 
 fn print_peaks(file: [u8]) -> Survey {
-  // No table is printed unless the old code has agreed about this file.
-  claim before io.write_stdout(_) { cross_check.check(file) returned _ }
+  // Nothing is printed unless the old code has agreed about this file.
+  claim before io.with_stdout(_) { cross_check.check(file) returned _ }
 
   survey = cross_check.check(file).survey
-  io.write_stdout(report.peak_table(survey))
+  io.with_stdout(add => add(report.peak_table(survey)))
   survey
+}
+
+// This reads the file a second time, so that the rows needn't be kept until the check has passed.
+fn print_samples(file: [u8]) -> Survey {
+  claim before io.with_stdout(_) { cross_check.check(file) returned _ }
+
+  survey = cross_check.check(file).survey
+  io.with_stdout(add => {
+    add(report.sample_headings)
+    _ = Survey.of(file, row => add(report.sample_line(row)))
+  })
+
+  survey
+}
+
+// A damaged file isn't written. Without its bad bytes, it might pass for a healthy one.
+fn print_repacked(file: [u8]) -> Survey {
+  claim before io.with_stdout(_) { cross_check.check(file) returned _ }
+
+  checked = cross_check.check(file)
+  if checked.survey.is_healthy() {
+    io.with_stdout(add => add(checked.repacked))
+  } else {
+    complain("a damaged file can't be repacked")
+  }
+
+  checked.survey
 }
 
 fn run(command: Command) -> Survey {
   match command {
     :peaks(source) => print_peaks(read_file(source))
+    :samples(source) => print_samples(read_file(source))
+    :repack(source) => print_repacked(read_file(source))
   } catch e {
     fail match e {
       Failure(failure) => failure

@@ -1,6 +1,7 @@
 // These tests run the real main on a simulated machine.
 import server/scenarios { CommandResult, run_command, write_file }
 import ./blocks { Block, Setup }
+import ./old_codec { OldCodec }
 import ./recordings { blocks_of, marked, packed, plain }
 
 // Channel 1 clips, switches range and overshoots. Channel 2 never gets a range.
@@ -67,6 +68,50 @@ test "a damaged file still has a table, and exits with 1" with scenarios {
 
   expect run_on(damaged(), "peaks in")
     == CommandResult { exit_code: 1, stdout, stderr: damage_message }
+}
+
+test "every sample is listed, and only a measured one has volts" with scenarios {
+  stdout = """
+    frame,channel,count,status,volts,range
+    0,1,-900,unsettled,,
+    0,2,1,no range,,
+    1,1,-2,measured,-0.000500,200mV
+    1,2,2,no range,,
+    2,1,2047,clipped high,,
+    2,2,3,no range,,
+    3,1,1900,unsettled,,
+    3,2,4,no range,,
+    4,1,654,measured,0.655000,2V
+    4,2,5,no range,,
+
+    """
+
+  expect run_on(healthy(), "samples in") == CommandResult { stdout }
+}
+
+test "samples keep their frame numbers after damage" with scenarios {
+  outcome = run_on(damaged(), "samples in")
+  expect outcome.exit_code == 1 and outcome.stderr == damage_message
+  expect outcome.stdout.lines().last_items(5) == [
+    "63,1,10,measured,0.100000,20V",
+    "128,1,2000,no range,,",
+    "129,1,1500,unsettled,,",
+    "130,1,10,measured,0.010000,2V",
+    "131,1,10,measured,0.010000,2V",
+  ]
+}
+
+test "a damaged file isn't repacked" with scenarios {
+  stderr = "readings: a damaged file can't be repacked\n{damage_message}"
+  expect run_on(damaged(), "repack in") == CommandResult { exit_code: 1, stderr }
+}
+
+test "if the old code disagrees, nothing is printed" with scenarios {
+  file = healthy()
+  OldCodec.next_block.answer_next(none)
+  stderr = "readings: the old unpacker disagrees about the next block from byte 0\n"
+  expect run_on(file, each("peaks in", "samples in", "repack in"))
+    == CommandResult { exit_code: 4, stderr }
 }
 
 test "a file with no blocks is damaged" with scenarios {

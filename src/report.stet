@@ -3,7 +3,7 @@ import unicode { Align }
 import ./channel { Value }
 import ./peaks { Peak, Peaks }
 import ./sequence { Gap }
-import ./survey { Survey }
+import ./survey { Row, Survey }
 
 type Volts = Decimal(6)
 
@@ -46,6 +46,21 @@ fn verdict(survey: Survey) -> Text {
   frames = survey.frames.with_noun("frame", "frames")
   if survey.is_healthy() { return "{frames} read. The file is healthy." }
   "{frames} read. The file is damaged in {survey.gaps.size.with_noun("place", "places")}."
+}
+
+pub const sample_headings = "frame,channel,count,status,volts,range\n"
+
+// Only a measured sample has volts, so a spreadsheet's own maximum of that column is safe too.
+pub fn sample_line(row: Row) -> Text {
+  outcome: Text = match row.reading {
+    :measured(value) => "measured,{volts(value)},{value.range.label}"
+    :clipped_low => "clipped low,,"
+    :clipped_high => "clipped high,,"
+    :unsettled => "unsettled,,"
+    :no_range => "no range,,"
+  }
+
+  "{row.frame},{row.channel},{row.count},{outcome}\n"
 }
 
 pub fn describe_gap(gap: Gap) -> Text {

@@ -26,6 +26,12 @@ expect_exit 0 "$PROGRAM" peaks bench.arl
 expect_text out '1  0.039900  200mV      2  0.656000     2V      8'
 expect_text out 'The file is healthy.'
 
+expect_exit 0 "$PROGRAM" samples bench.arl
+expect_text out '4,1,2047,clipped high,,'
+
+expect_exit 0 "$PROGRAM" repack bench.arl
+cmp out bench.arl
+
 head -c 30 bench.arl | expect_exit 1 "$PROGRAM" peaks -
 expect_text err 'damage at byte 0: 30 bytes skipped'
 
