@@ -1,0 +1,32 @@
+#!/bin/sh
+# Runs four million samples, on all 16 channels, through each command of the built program.
+set -eu
+cc -O2 -o arltool "$(dirname "$0")/.."/legacy/*.c
+
+# Every 1,000 frames, each channel switches between 2V and 20V, overshoots for three samples, and
+# later clips. The rest sweep from -500 to 499, so the true peaks are -5 V and 4.99 V.
+awk 'BEGIN {
+  print "run 1 channels 16 settling 3"
+  for (frame = 0; frame < 250000; frame++) {
+    step = frame % 1000
+    for (channel = 1; channel <= 16; channel++) {
+      if (step == 0) printf "[%s,%d]", frame % 2000 ? "20V" : "2V", channel
+      count = step < 3 ? 2000 : step == 700 ? -2047 : (step + 500) % 1000 - 500 + channel
+      printf "%d%s", count, channel < 16 ? " " : "\n"
+    }
+  }
+}' | ./arltool pack > large.arl
+
+"$PROGRAM" peaks large.arl | tr -s ' ' > table
+test "$(grep -c ' -5.000000 20V 1500 4.990000 20V 1499 249000 250 0 750 0$' table)" = 16
+
+"$PROGRAM" repack large.arl | cmp - large.arl
+
+# Zero some of the middle, and compare every count that's left with the old command's.
+dd if=/dev/zero of=large.arl bs=1000 seek=3000 count=5 conv=notrunc 2> /dev/null
+code=0
+"$PROGRAM" samples large.arl > samples.csv 2> err || code=$?
+test "$code" = 1
+test "$(grep -c 'damage at byte' err)" = 1
+./arltool unpack < large.arl | tail -n +2 | tr ' ' '\n' | cut -d ']' -f 2 > old_counts
+tail -n +2 samples.csv | cut -d , -f 3 | cmp - old_counts
