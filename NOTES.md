@@ -15,3 +15,13 @@ SPEC.md is a brief, so these were decided here.
 5. A value uses the range and zero correction that were last stated for its own channel.
 6. No measured sample is below its channel's minimum or above its maximum.
 7. A damaged file is never passed off as healthy.
+
+## Other rules
+- A marker that repeats the range in force sets the zero correction, and neither starts nor ends settling.
+- A sample is clipped by its raw count, before the zero correction. Clipped samples count toward settling.
+- Each sample has one status: no range if that applies, or else clipped, or else unsettled, or else measured. `samples` gives volts only for a measured one.
+- Of equal peaks, the earliest is shown. A channel with nothing measured shows `-`.
+- Any skipped byte is damage, and makes every channel forget its range, even if no frame was lost.
+- The first sound block says which recording a file holds. A block is skipped as damage if it has another run number, channel count or settling time, if its number isn't above the last accepted one's, or if it comes after the recording's last block.
+- Frames keep their original numbers after damage. An empty file is damaged, since it has no last block.
+- Samples before a channel's first marker have no range, but aren't damage.
