@@ -125,7 +125,15 @@ test "a file with no blocks is damaged" with scenarios {
 test "bytes after the last block are damage" with scenarios {
   outcome = run_on(concat([healthy(), "x"]), "peaks in")
   expect outcome.exit_code == 1
-  expect outcome.stderr == "readings: damage at byte 40: 1 byte skipped, no frames lost\n"
+  expect outcome.stderr
+    == "readings: damage at byte 40: 1 byte skipped, no frames of this recording lost\n"
+}
+
+test "a second recording in the file is skipped and reported" with scenarios {
+  outcome = run_on(healthy() + healthy(), "peaks in")
+  expect outcome.exit_code == 1 and outcome.stdout.contains("5 frames read.")
+  expect outcome.stderr
+    == "readings: damage at byte 40: 40 bytes skipped, no frames of this recording lost\n"
 }
 
 test "a missing file exits with 2" with scenarios {

@@ -65,7 +65,7 @@ pub fn sample_line(row: Row) -> Text {
 
 pub fn describe_gap(gap: Gap) -> Text {
   loss = match gap.loss {
-    :nothing => "no frames lost"
+    :nothing => "no frames of this recording lost"
     :frames(first, last) => "frames {first} to {last} lost"
     :frames_from(first) => "any frames from {first} on lost"
   }
