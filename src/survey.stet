@@ -18,6 +18,7 @@ pub type Survey {
 }
   claim @peaks.size == @channels.size
   claim @channels.size == (@sequence.setup?.channels else 0)
+  claim every channel in @channels { @sequence.setup?.settling == channel.settling }
 
 // Calls `visit` with every sample of the recording, in order.
 pub fn Survey.of<E>(file: [u8], visit: fn(Row) fails E) -> Survey {
