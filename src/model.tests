@@ -1,0 +1,147 @@
+// A plain model of the whole program. It damages a recording block by block, and works out what
+// should be made of it from what it did, without reading the file.
+import ./blocks { Block, ChannelCount, Range, Sample, Setup }
+import ./channel { Reading, Value }
+import ./peaks { Peak }
+import ./recordings { blocks_of, marked, packed, plain }
+import ./survey { Row }
+
+// What became of a block on its way into the file.
+pub type Fate =
+  | kept
+  | also_kept
+  | dropped
+  | corrupted
+  | cut
+  | repeated
+  | after_noise
+  | from_other_run
+
+fn is_lost(fate: Fate) -> Bool { fate is :dropped | :corrupted | :cut | :from_other_run }
+
+// A recording that's mostly plain samples, so that channels settle and markers are worth losing.
+pub fn recording(setup: Setup, frames: Size, special: [(u16, Sample)]) -> List<Block> {
+  var samples = List.filled_by(frames * setup.channels, i => plain(i16(i * 37 % 201 - 100)))
+  if samples.is_empty() { return blocks_of(setup, []) }
+  for index in 0..setup.channels { samples[index] = marked(:volts_2, i16(index), 5) }
+  for (position, sample) in special { samples[Int(position) * 61 % samples.size] = sample }
+  blocks_of(setup, samples)
+}
+
+fn damaged(block: Block, fate: Fate) -> List<u8> {
+  bytes = packed([block])
+  match fate {
+    :kept | :also_kept => bytes
+    :dropped => []
+    :corrupted => concat([bytes[..9], [~bytes[9]], bytes[10..]])
+    :cut => copy bytes[..9]
+    :repeated => bytes + bytes
+    :after_noise => concat([[0xa5, 0x5a], bytes])
+    :from_other_run => packed([Block { ..block, setup: Setup { ..block.setup, run: 2 } }])
+  }
+}
+
+// The model, which looks back over a channel's samples since the last damage. The last of them is
+// the one to judge.
+fn model_reading(samples: [Sample], settling: u8) -> Reading {
+  marker = samples.filter_map(sample => sample.marker).last() else return :no_range
+  count = Int(samples[samples.size - 1].count)
+  if count == 2047 { return :clipped_high }
+  if count == -2047 { return :clipped_low }
+
+  for at in max(samples.size - settling, 0)..samples.size {
+    stated = samples[at].marker else continue
+    before = samples[..at].filter_map(sample => sample.marker).last()
+    if before?.range != stated.range { return :unsettled }
+  }
+
+  step = 10.pow(Int(marker.range) + 1)
+  :measured(Value { microvolts: (count - marker.zero) * step, range: marker.range })
+}
+
+fn model_rows(original: [Block], fates: [Fate]) -> List<Row> {
+  setup = original[0].setup
+  var rows = List<Row>(), since_damage = List.filled(setup.channels, List<Sample>())
+  for number, block in original {
+    if is_lost(fates[number])
+        or fates[number] == :after_noise
+        or (number > 0 and fates[number - 1] == :repeated) {
+      for edit samples in since_damage { samples.clear() }
+    }
+
+    if is_lost(fates[number]) { continue }
+    for at, sample in block.samples {
+      index = at % setup.channels
+      since_damage[index].push(sample)
+      reading = model_reading(since_damage[index], setup.settling)
+      frame = number * 64 + at / setup.channels
+      rows.push(Row { frame, channel: index + 1, count: sample.count, reading })
+    }
+  }
+
+  rows
+}
+
+// A file, and what should be found in it.
+pub data Case { file: List<u8>, channels: Size, rows: List<Row>, is_healthy: Bool }
+
+pub fn Case.of(original: [Block], chosen_fates: [Fate]) -> Case {
+  var fates = copy chosen_fates[..original.size], file = List<u8>()
+  for number, block in original {
+    // The first sound block says which run the file is, as a test in survey.tests shows.
+    is_first = fates[..number].all(fate => fate is :dropped | :corrupted | :cut)
+    if is_first and fates[number] == :from_other_run { fates[number] = :kept }
+    file.extend(damaged(block, fates[number]))
+  }
+
+  Case {
+    file,
+    channels: if fates.all(is_lost) { 0 } else { original[0].setup.channels },
+    rows: model_rows(original, fates),
+    is_healthy: fates.all(fate => fate is :kept | :also_kept),
+  }
+}
+
+pub fn Case.frames(self) -> Size { @rows.count(row => row.channel == 1) }
+
+pub fn Case.rows_of(self, channel: Int) -> List<Row> { @rows.filter(row => row.channel == channel) }
+
+pub fn measured_in(rows: [Row]) -> List<Peak> {
+  rows.filter_map(row => {
+    if row.reading is :measured(value) { Peak { value, frame: row.frame } } else { none }
+  })
+}
+
+pub fn minimum_of(rows: [Row]) -> Peak? {
+  measured_in(rows).min_by(peak => (peak.value.microvolts, peak.frame))
+}
+
+pub fn maximum_of(rows: [Row]) -> Peak? {
+  measured_in(rows).min_by(peak => (-peak.value.microvolts, peak.frame))
+}
+
+// Eight blocks, in which each channel has its own zero correction, uses every range and clips at
+// both limits. With `every_fate`, each channel also loses its range.
+pub fn eventful(channels: ChannelCount) -> List<Block> {
+  blocks_of(Setup { run: 1, channels, settling: 2 }, List.filled_by(500 * channels, at => {
+    (frame, index) = (at / channels, at % channels)
+    count = i16(at * 37 % 4001 - 2000)
+    match (frame + index) % 23 {
+      0 => marked(Range.all[(frame / 23 + index) % 5], i16(index - 8), count)
+      5 | 6 => plain(-2047)
+      9 => plain(2047)
+      else => plain(count)
+    }
+  }))
+}
+
+pub const every_fate: List<Fate> = [
+  :kept,
+  :dropped,
+  :repeated,
+  :also_kept,
+  :corrupted,
+  :from_other_run,
+  :after_noise,
+  :cut,
+]
