@@ -1,8 +1,13 @@
 // These tests run the real main on a simulated machine.
 import server/scenarios { CommandResult, run_command, write_file }
-import ./blocks { Block, Setup }
+import ./blocks { Sample, Setup }
+import ./channel { Reading, Value }
+import ./model { Case, Fate, eventful, every_fate, recording }
 import ./old_codec { OldCodec }
 import ./recordings { blocks_of, marked, packed, plain }
+import ./peaks { Peak }
+import ./sequence { Gap }
+import ./survey { Row }
 
 // Channel 1 clips, switches range and overshoots. Channel 2 never gets a range.
 fn healthy() -> List<u8> {
@@ -139,4 +144,123 @@ test "a second recording in the file is skipped and reported" with scenarios {
 test "a missing file exits with 2" with scenarios {
   expect run_on([], "peaks x")
     == CommandResult { exit_code: 2, stderr: "readings: \"x\": no such file or folder\n" }
+}
+
+test "every place of damage is reported, in order" with scenarios {
+  original = blocks_of(Setup { run: 7, channels: 1, settling: 0 }, List.filled(300, plain(1)))
+  file = concat(["ab", packed(original[..1]), packed(original[2..4]), "xyz"])
+  stderr = """
+    readings: damage at byte 0: 2 bytes skipped, no frames of this recording lost
+    readings: damage at byte 114: 0 bytes skipped, frames 64 to 127 lost
+    readings: damage at byte 338: 3 bytes skipped, any frames from 256 on lost
+
+    """
+
+  outcome = run_on(file, "peaks in")
+  expect outcome.exit_code == 1 and outcome.stderr == stderr
+  expect outcome.stdout.ends_with("\n192 frames read. The file is damaged in 3 places.\n")
+}
+
+test "if a block repacks differently, nothing is printed" with scenarios {
+  file = healthy()
+  OldCodec.pack.answer_next(copy file[1..])
+  stderr = "readings: the old packer doesn't restore the block at byte 0\n"
+  expect run_on(file, each("peaks in", "samples in", "repack in"))
+    == CommandResult { exit_code: 4, stderr }
+}
+
+// What follows writes out the model's answers, without any of the program's own formatting.
+
+fn volts_and_range(value: Value) -> List<Text> {
+  (sign, size) = (if value.microvolts < 0 { "-" } else { "" }, value.microvolts.abs())
+  label = ["20mV", "200mV", "2V", "20V", "200V"][Int(value.range)]
+  ["{sign}{size / 1_000_000}.{(size % 1_000_000).zero_pad(6)}", label]
+}
+
+fn expected_csv(rows: [Row]) -> Text {
+  var csv = "frame,channel,count,status,volts,range\n"
+  for row in rows {
+    csv.add("{row.frame},{row.channel},{row.count},")
+    csv.add(match row.reading {
+      :measured(value) => "measured,{volts_and_range(value).join(",")}\n"
+      :clipped_low => "clipped low,,\n"
+      :clipped_high => "clipped high,,\n"
+      :unsettled => "unsettled,,\n"
+      :no_range => "no range,,\n"
+    })
+  }
+
+  csv
+}
+
+fn expected_peak(found: Peak?) -> Text {
+  peak = found else return "- - -"
+  "{volts_and_range(peak.value).join(" ")} {peak.frame}"
+}
+
+// The table's lines, with single spaces between the columns.
+fn expected_table(expected: Case) -> List<Text> {
+  var lines: List<Text> = [
+    "channel min V range frame max V range frame measured clipped low clipped high unsettled no range",
+  ]
+
+  for channel in 1..=expected.channels {
+    rows = expected.rows_of(channel)
+    var line = "{channel} {expected_peak(model.minimum_of(rows))}"
+    line.add(" {expected_peak(model.maximum_of(rows))} {model.measured_in(rows).size}")
+    for status in [Reading.clipped_low, :clipped_high, :unsettled, :no_range] {
+      line.add(" {rows.count(row => row.reading == status)}")
+    }
+
+    lines.push(line)
+  }
+
+  places = expected.gaps.size.with_noun("place")
+  state: Text = if expected.is_healthy { "healthy" } else { "damaged in {places}" }
+  lines + ["", "{expected.frames().with_noun("frame")} read. The file is {state}."]
+}
+
+fn expected_complaint(gap: Gap) -> Text {
+  skipped = (gap.end - gap.start).with_noun("byte")
+  "readings: damage at byte {gap.start}: {skipped} skipped, " + match gap.loss {
+    :nothing => "no frames of this recording lost\n"
+    :frames(first, last) => "frames {first} to {last} lost\n"
+    :frames_from(first) => "any frames from {first} on lost\n"
+  }
+}
+
+fn expect_output(expected: Case) {
+  exit_code = if expected.is_healthy { 0 } else { 1 }
+  stderr = expected.gaps.map(expected_complaint).join("")
+  scenarios.run(main, autostart: false, () => {
+    write_file("in", expected.file)
+    expect run_command("samples in")
+      == CommandResult { exit_code, stdout: expected_csv(expected.rows), stderr }
+
+    peaks = run_command("peaks in")
+    expect peaks.exit_code == exit_code and peaks.stderr == stderr
+    expect peaks.stdout.lines().map(line => line.words().list().join(" "))
+      == expected_table(expected)
+
+    if not expected.is_healthy {
+      expect run_command("repack in") == CommandResult {
+        exit_code,
+        stderr: "readings: a damaged file can't be repacked\n{stderr}",
+      }
+    }
+  })
+}
+
+test "all that's printed matches the model, on every range and status" with scenarios {
+  expect_output(Case.of(eventful(each(1, 16)), each(every_fate, List.filled(8, Fate.kept))))
+}
+
+test "all that's printed matches the model, whatever happens to the blocks" (
+  setup: Setup,
+  frames_short: u8,
+  special: List<(u16, Sample)>,
+  fates: [Fate; 5],
+) with scenarios {
+  original = recording(Setup { ..setup, run: 1 }, 256 - Int(frames_short), special)
+  expect_output(Case.of(original, fates))
 }

@@ -4,6 +4,7 @@ import ./blocks { Block, ChannelCount, Range, Sample, Setup }
 import ./channel { Reading, Value }
 import ./peaks { Peak }
 import ./recordings { blocks_of, marked, packed, plain }
+import ./sequence { Gap, Loss }
 import ./survey { Row }
 
 // What became of a block on its way into the file.
@@ -28,6 +29,8 @@ pub fn recording(setup: Setup, frames: Size, special: [(u16, Sample)]) -> List<B
   blocks_of(setup, samples)
 }
 
+const noise: List<u8> = [0xa5, 0x5a]
+
 fn damaged(block: Block, fate: Fate) -> List<u8> {
   bytes = packed([block])
   match fate {
@@ -36,7 +39,7 @@ fn damaged(block: Block, fate: Fate) -> List<u8> {
     :corrupted => concat([bytes[..9], [~bytes[9]], bytes[10..]])
     :cut => copy bytes[..9]
     :repeated => bytes + bytes
-    :after_noise => concat([[0xa5, 0x5a], bytes])
+    :after_noise => concat([noise, bytes])
     :from_other_run => packed([Block { ..block, setup: Setup { ..block.setup, run: 2 } }])
   }
 }
@@ -82,8 +85,39 @@ fn model_rows(original: [Block], fates: [Fate]) -> List<Row> {
   rows
 }
 
+// The damage is whatever lies around the first intact copy of each block.
+fn model_gaps(original: [Block], fates: [Fate]) -> List<Gap> {
+  var gaps = List<Gap>(), offset: Size = 0, good_until: Size = 0, first_lost = 0
+  for number, block in original {
+    if not is_lost(fates[number]) {
+      start = offset + if fates[number] == :after_noise { noise.size } else { 0 }
+      loss: Loss = if first_lost < number {
+        :frames(first_lost * 64, number * 64 - 1)
+      } else {
+        :nothing
+      }
+
+      if good_until < start or loss != :nothing {
+        gaps.push(Gap { start: good_until, end: start, loss })
+      }
+
+      good_until = start + packed([block]).size
+      first_lost = number + 1
+    }
+
+    offset += damaged(block, fates[number]).size
+  }
+
+  loss: Loss = if first_lost < original.size { :frames_from(first_lost * 64) } else { :nothing }
+  if good_until < offset or loss != :nothing {
+    gaps.push(Gap { start: good_until, end: offset, loss })
+  }
+
+  gaps
+}
+
 // A file, and what should be found in it.
-pub data Case { file: List<u8>, channels: Size, rows: List<Row>, is_healthy: Bool }
+pub data Case { file: List<u8>, channels: Size, rows: List<Row>, gaps: List<Gap>, is_healthy: Bool }
 
 pub fn Case.of(original: [Block], chosen_fates: [Fate]) -> Case {
   var fates = copy chosen_fates[..original.size], file = List<u8>()
@@ -98,6 +132,7 @@ pub fn Case.of(original: [Block], chosen_fates: [Fate]) -> Case {
     file,
     channels: if fates.all(is_lost) { 0 } else { original[0].setup.channels },
     rows: model_rows(original, fates),
+    gaps: model_gaps(original, fates),
     is_healthy: fates.all(fate => fate is :kept | :also_kept),
   }
 }

@@ -17,6 +17,7 @@ fn expect_survey(expected: Case) {
   survey = Survey.of(expected.file, row => rows.push(row))
   expect rows == expected.rows
   expect survey.frames == expected.frames()
+  expect survey.gaps == expected.gaps
   expect survey.is_healthy() == expected.is_healthy
   expect survey.peaks.size == expected.channels
   for index, peaks in survey.peaks { expect_peaks(peaks, expected.rows_of(index + 1)) }
