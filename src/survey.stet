@@ -1,6 +1,7 @@
 // Reads a whole file, passing each sample to its channel and each reading to that channel's peaks.
 import ./blocks { Block, Count, Located }
 import ./channel { Channel, Reading }
+import ./contents
 import ./peaks { Peaks }
 import ./sequence { Gap, Sequence }
 import ./unpack
@@ -15,7 +16,15 @@ pub type Survey {
   pub readonly peaks: List<Peaks> = [],
   pub readonly gaps: List<Gap> = [],
   pub readonly frames: Int = 0,
+
+  // The blocks that have been accepted.
+  recording: ProofOnly<List<Located>> = proof_only([]),
 }
+  claim @sequence.setup == @recording.last()?.block.setup
+  claim @sequence.end == contents.end_of(@recording)
+  claim @sequence.next_number == contents.number_after(@recording)
+  claim @sequence.has_ended
+    == (@recording.last() is some(last) and not contents.is_full(last.block))
   claim @peaks.size == @channels.size
   claim @channels.size == (@sequence.setup?.channels else 0)
   claim every channel in @channels { @sequence.setup?.settling == channel.settling }
@@ -27,8 +36,23 @@ pub fn Survey.of<E>(file: [u8], visit: fn(Row) fails E) -> Survey {
     result.sequence.has_ended and result.sequence.end == file.size
   }
 
+  claim if succeeds {
+    result.gaps == contents.gaps_in(contents.recording_in(file), file.size)
+  }
+
+  claim if succeeds {
+    result.is_healthy() == contents.is_whole(contents.sound_blocks(file, 0), file.size)
+  }
+
+  proof contents.only_whole_files_have_no_gaps(file)
   var survey = Survey {}, offset: Size = 0
+  spec var seen: [Located] = []
   while unpack.next_block(file, offset) is some(found) {
+    invariant seen + contents.sound_blocks(file, offset) == contents.sound_blocks(file, 0)
+    invariant survey.recording == contents.without_strays(seen)
+    invariant survey.gaps == contents.gaps_among(survey.recording)
+
+    spec seen = seen + [found]
     if survey.admit(found) { survey.read_block(found.block, visit) }
     offset = found.end
   }
@@ -42,6 +66,11 @@ pub fn Survey.is_healthy(self) -> Bool { @gaps.is_empty() }
 // Returns whether the block is part of the recording, and if so gets the channels ready for it.
 fn Survey.admit(edit self, found: Located) -> Bool {
   claim if result { @sequence.setup == found.block.setup }
+  claim result == contents.continues(old @recording, found.block)
+  claim @recording == if result { old @recording + [found] } else { old @recording }
+  claim if old @gaps == contents.gaps_among(old @recording) {
+    @gaps == contents.gaps_among(@recording)
+  }
 
   // If any byte or block was skipped, that's reported, and no channel keeps its range.
   spec is_next =
@@ -60,6 +89,7 @@ fn Survey.admit(edit self, found: Located) -> Bool {
     }
   }
 
+  @recording = proof_only(@recording + [found])
   if @channels.is_empty() {
     setup = found.block.setup
     @channels = List.filled(setup.channels, Channel.new(setup.settling))
@@ -71,6 +101,7 @@ fn Survey.admit(edit self, found: Located) -> Bool {
 
 fn Survey.read_block<E>(edit self, block: Block, visit: fn(Row) fails E) {
   require @sequence.setup == block.setup
+  claim @recording == old @recording and @gaps == old @gaps
 
   var frame = block.first_frame()
   for samples in block.samples.chunks(block.setup.channels) {

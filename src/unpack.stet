@@ -16,6 +16,8 @@ type WordCount = Int where 0 <= it <= max_words
 
 // Returns the first sound block that starts at or after `from`.
 pub fn next_block(file: [u8], from: Size) -> Located? {
+  claim never panics
+  claim terminates
   claim if result is some(found) { from <= found.start < found.end <= file.size }
 
   // Bytes that fail their checksum are never taken for a block.

@@ -1,0 +1,102 @@
+// What a file holds, in terms of its bytes alone. The survey's claims are stated in these terms,
+// and none of this is ever run.
+import ./blocks { Block, Located }
+import ./sequence { Gap, Loss }
+import ./unpack
+
+part proofs/contents
+
+// The sound blocks that the unpacker finds, from byte `from` on.
+pub spec fn sound_blocks(file: [u8], from: Size) -> [Located] {
+  decreases file.size - from
+
+  found = unpack.next_block(file, from) else return []
+  [found] + sound_blocks(file, found.end)
+}
+
+pub spec fn is_full(block: Block) -> Bool { block.samples.size >= 64 * block.setup.channels }
+
+pub spec fn end_of(found: [Located]) -> Size { found.last()?.end else 0 }
+
+pub spec fn number_after(found: [Located]) -> Int {
+  if found.last() is some(last) { last.block.number + 1 } else { 0 }
+}
+
+// Whether `sound` is one recording that fills a file of this size: no byte is skipped, no block is
+// missing or foreign, and only the last is short.
+pub spec fn is_whole(sound: [Located], file_size: Size) -> Bool {
+  is_unbroken(sound)
+    and sound.last() is some(last)
+    and not is_full(last.block)
+    and last.end == file_size
+}
+
+pub spec fn is_unbroken(sound: [Located]) -> Bool {
+  every at, found in sound {
+    found.block.number == at
+      and found.block.setup == sound[0].block.setup
+      and if at == 0 {
+        found.start == 0
+      } else {
+        found.start == sound[at - 1].end and is_full(sound[at - 1].block)
+      }
+  }
+}
+
+pub spec fn continues(earlier: [Located], block: Block) -> Bool {
+  last = earlier.last() else return true
+  is_full(last.block) and block.setup == last.block.setup and block.number > last.block.number
+}
+
+// Leaves out the blocks that are repeated, are from another recording, or come after its end.
+pub spec fn without_strays(sound: [Located]) -> [Located] {
+  last = sound.last() else return []
+  earlier = without_strays(sound[..sound.size - 1])
+  if continues(earlier, last.block) { earlier + [last] } else { earlier }
+}
+
+// The blocks that are left of a file's recording.
+pub spec fn recording_in(file: [u8]) -> [Located] { without_strays(sound_blocks(file, 0)) }
+
+// Whether any byte or block is missing between `earlier` and `found`.
+pub spec fn is_after_damage(earlier: [Located], found: Located) -> Bool {
+  found.start != end_of(earlier) or found.block.number != number_after(earlier)
+}
+
+// The damage before each of a recording's blocks.
+pub spec fn gaps_among(recording: [Located]) -> [Gap] {
+  last = recording.last() else return []
+  earlier = recording[..recording.size - 1]
+  if not is_after_damage(earlier, last) { return gaps_among(earlier) }
+
+  (expected, number) = (number_after(earlier), last.block.number)
+  loss: Loss = if expected < number { :frames(expected * 64, number * 64 - 1) } else { :nothing }
+  gaps_among(earlier) + [Gap { start: end_of(earlier), end: last.start, loss }]
+}
+
+pub spec fn gaps_in(recording: [Located], file_size: Size) -> [Gap] {
+  has_ended = recording.last() is some(last) and not is_full(last.block)
+  if has_ended and end_of(recording) == file_size { return gaps_among(recording) }
+
+  loss: Loss = if has_ended { :nothing } else { :frames_from(number_after(recording) * 64) }
+  gaps_among(recording) + [Gap { start: end_of(recording), end: file_size, loss }]
+}
+
+// The harm that a missed gap would do: a file has no gaps only if it's whole. And so that refusing
+// every file won't do, a whole one has none.
+pub proof fn only_whole_files_have_no_gaps(file: [u8]) {
+  claim gaps_in(recording_in(file), file.size).is_empty()
+    == is_whole(sound_blocks(file, 0), file.size)
+
+  sound_blocks_are_in_order(file, 0)
+  unbroken_means_no_gaps(sound_blocks(file, 0))
+}
+
+// No byte is dropped in silence: each is in one of the recording's blocks, or in a gap.
+pub proof fn every_byte_is_accounted_for(recording: [Located], file_size: Size, offset: Size) {
+  require offset < file_size
+  claim (any found in recording { found.start <= offset < found.end })
+    or any gap in gaps_in(recording, file_size) { gap.start <= offset < gap.end }
+
+  earlier_bytes_are_accounted_for(recording, offset)
+}

@@ -1,0 +1,36 @@
+part of contents
+
+spec fn is_in_order(sound: [Located]) -> Bool {
+  (every found in sound { found.start < found.end })
+    and every at in 1..sound.size { sound[at - 1].end <= sound[at].start }
+}
+
+proof fn sound_blocks_are_in_order(file: [u8], from: Size) {
+  decreases file.size - from
+  claim is_in_order(sound_blocks(file, from))
+  claim every found in sound_blocks(file, from) { from <= found.start and found.end <= file.size }
+
+  if unpack.next_block(file, from) is some(found) { sound_blocks_are_in_order(file, found.end) }
+}
+
+proof fn unbroken_means_no_gaps(sound: [Located]) {
+  require is_in_order(sound)
+
+  spec recording = without_strays(sound)
+  claim end_of(recording) <= end_of(sound)
+  claim is_unbroken(sound)
+    == (gaps_among(recording).is_empty() and end_of(recording) == end_of(sound))
+  claim if is_unbroken(sound) { recording == sound }
+
+  if not sound.is_empty() { unbroken_means_no_gaps(sound[..sound.size - 1]) }
+}
+
+proof fn earlier_bytes_are_accounted_for(recording: [Located], offset: Size) {
+  claim offset >= end_of(recording)
+    or (any found in recording { found.start <= offset < found.end })
+    or any gap in gaps_among(recording) { gap.start <= offset < gap.end }
+
+  if not recording.is_empty() {
+    earlier_bytes_are_accounted_for(recording[..recording.size - 1], offset)
+  }
+}
