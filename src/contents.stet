@@ -100,3 +100,16 @@ pub proof fn every_byte_is_accounted_for(recording: [Located], file_size: Size, 
 
   earlier_bytes_are_accounted_for(recording, offset)
 }
+
+pub spec fn bytes_of(file: [u8], sound: [Located]) -> [u8] {
+  last = sound.last() else return []
+  bytes_of(file, sound[..sound.size - 1]) + (file.slice(last.start, last.end) else [])
+}
+
+pub proof fn whole_files_are_all_blocks(file: [u8]) {
+  spec sound = sound_blocks(file, 0)
+  claim if is_whole(sound, file.size) { bytes_of(file, sound) == file }
+
+  sound_blocks_are_in_order(file, 0)
+  if is_unbroken(sound) { unbroken_blocks_join_up(file, sound) }
+}

@@ -1,5 +1,6 @@
 // Checks the new unpacker against the old C code, on the file at hand.
 import ./blocks { Located }
+import ./contents
 import ./old_codec { OldCodec, Unpacker }
 import ./survey { Survey }
 import ./unpack
@@ -19,15 +20,57 @@ Disagreement is Shown {
 // `repacked` has the file's sound blocks, as the old packer writes them.
 pub data Checked { survey: Survey, repacked: List<u8> }
 
+// Whether the old unpacker's answers so far are the blocks in `sound`, and then none.
+spec fn unpacker_agrees(sound: [Located]) -> Bool {
+  every at, call in OldCodec.next_block.calls { call.result == some(sound.get(at)) }
+}
+
+// Whether the old packer has been given those blocks, and has made the file's own bytes of each.
+spec fn packer_agrees(file: [u8], sound: [Located]) -> Bool {
+  every at, call in OldCodec.pack.calls {
+    sound.get(at) is some(found)
+      and call.args.block == found.block
+      and call.result is some(bytes)
+      and file.slice(found.start, found.end) == bytes
+  }
+}
+
 pub fn check(file: [u8]) -> Checked {
+  spec sound = contents.sound_blocks(file, 0)
+  claim if succeeds { result.survey.describes(file) }
+  claim if succeeds {
+    result.survey.is_healthy() == contents.is_whole(sound, file.size)
+  }
+
+  // Repacking a healthy file restores its bytes.
+  claim if succeeds and result.survey.is_healthy() { result.repacked == file }
+
+  // No block is left out of the comparison.
+  claim before OldCodec.open(opened) { opened == file }
+  claim if succeeds {
+    OldCodec.next_block.calls.size == sound.size + 1 and unpacker_agrees(sound)
+  }
+
+  claim if succeeds {
+    OldCodec.pack.calls.size == sound.size and packer_agrees(file, sound)
+  }
+
+  proof contents.whole_files_are_all_blocks(file)
   var old_unpacker = Unpacker.open(file), repacked = List<u8>(), offset: Size = 0
   repacked.reserve(file.size)
+  spec var seen: [Located] = []
   loop {
+    invariant seen + contents.sound_blocks(file, offset) == sound
+    invariant repacked == contents.bytes_of(file, seen)
+    invariant OldCodec.next_block.calls.size == seen.size and unpacker_agrees(sound)
+    invariant OldCodec.pack.calls.size == seen.size and packer_agrees(file, sound)
+
     next = unpack.next_block(file, offset)
     if next != old_unpacker.next_block() { fail Disagreement.unpacking(offset) }
     found = next else break
     repacked.extend(repack(file, found))
     offset = found.end
+    spec seen = seen + [found]
   }
 
   Checked { survey: Survey.of(file, _ => {}), repacked }

@@ -1,3 +1,4 @@
+import glue
 import ./blocks { Block, Sample, Setup }
 import ./recordings { blocks_of, marked, packed, plain, repeated }
 
@@ -41,5 +42,11 @@ test "a block that only the old unpacker finds is caught" {
 test "a block that repacks differently is caught" {
   file = concat(["abc", packed([block])])
   OldCodec.pack.answer_next(packed([Block { ..block, number: 1 }]))
+  expect check(file) fails :repacking(3)
+}
+
+test "a block that the old packer refuses is caught" {
+  file = concat(["abc", packed([block])])
+  OldCodec.pack.answer_next(glue.LibraryError { message: "no" })
   expect check(file) fails :repacking(3)
 }

@@ -36,9 +36,7 @@ pub fn Survey.of<E>(file: [u8], visit: fn(Row) fails E) -> Survey {
     result.sequence.has_ended and result.sequence.end == file.size
   }
 
-  claim if succeeds {
-    result.gaps == contents.gaps_in(contents.recording_in(file), file.size)
-  }
+  claim if succeeds { result.describes(file) }
 
   claim if succeeds {
     result.is_healthy() == contents.is_whole(contents.sound_blocks(file, 0), file.size)
@@ -59,6 +57,11 @@ pub fn Survey.of<E>(file: [u8], visit: fn(Row) fails E) -> Survey {
 
   if survey.sequence.final_gap(file.size) is some(gap) { survey.gaps.push(gap) }
   survey
+}
+
+// Whether this is the right survey of `file`.
+pub spec fn Survey.describes(self, file: [u8]) -> Bool {
+  @gaps == contents.gaps_in(contents.recording_in(file), file.size)
 }
 
 pub fn Survey.is_healthy(self) -> Bool { @gaps.is_empty() }

@@ -34,3 +34,10 @@ proof fn earlier_bytes_are_accounted_for(recording: [Located], offset: Size) {
     earlier_bytes_are_accounted_for(recording[..recording.size - 1], offset)
   }
 }
+
+proof fn unbroken_blocks_join_up(file: [u8], sound: [Located]) {
+  require is_unbroken(sound), every found in sound { found.start <= found.end <= file.size }
+  claim bytes_of(file, sound) == file[..end_of(sound)]
+
+  if not sound.is_empty() { unbroken_blocks_join_up(file, sound[..sound.size - 1]) }
+}
