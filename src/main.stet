@@ -8,6 +8,7 @@ import io
 import system
 import ./cross_check
 import ./report
+import ./sequence { Gap }
 import ./survey { Survey }
 
 // Decodes an auto-ranging logger's file. If FILE is -, it reads standard input.
@@ -26,6 +27,10 @@ const exit_disagreement: u8 = 4
 type Failure { exit_code: u8, message: Text }
 
 fn read_file(source: cli.FileOrDash) -> List<u8> {
+  claim if succeeds {
+    any io.Reader.read_all returned bytes { bytes == result }
+  }
+
   io.reader_or_stdin(source.path()).read_all() catch e {
     fail Failure { exit_code: exit_unreadable, message: "{e}" }
   }
@@ -34,6 +39,8 @@ fn read_file(source: cli.FileOrDash) -> List<u8> {
 fn print_peaks(file: [u8]) -> Survey {
   // Nothing is printed unless the old code has agreed about this file.
   claim before io.with_stdout(_) { cross_check.check(file) returned _ }
+  claim if succeeds { result.describes(file) }
+  claim if succeeds { io.printed() == report.peak_table(result).bytes }
 
   survey = cross_check.check(file).survey
   io.with_stdout(add => add(report.peak_table(survey)))
@@ -43,6 +50,7 @@ fn print_peaks(file: [u8]) -> Survey {
 // This reads the file a second time, so that the rows needn't be kept until the check has passed.
 fn print_samples(file: [u8]) -> Survey {
   claim before io.with_stdout(_) { cross_check.check(file) returned _ }
+  claim if succeeds { result.describes(file) }
 
   survey = cross_check.check(file).survey
   io.with_stdout(add => {
@@ -56,6 +64,10 @@ fn print_samples(file: [u8]) -> Survey {
 // A damaged file isn't written. Without its bad bytes, it might pass for a healthy one.
 fn print_repacked(file: [u8]) -> Survey {
   claim before io.with_stdout(_) { cross_check.check(file) returned _ }
+  claim if succeeds { result.describes(file) }
+  claim if succeeds {
+    io.printed() == if result.is_healthy() { file } else { [] }
+  }
 
   checked = cross_check.check(file)
   if checked.survey.is_healthy() {
@@ -68,6 +80,17 @@ fn print_repacked(file: [u8]) -> Survey {
 }
 
 fn run(command: Command) -> Survey {
+  claim if succeeds {
+    any read_file returned file { result.describes(file) }
+  }
+
+  claim if succeeds and command is :peaks(_) { io.printed() == report.peak_table(result).bytes }
+  claim if succeeds and command is :repack(_) {
+    any read_file returned file {
+      io.printed() == if result.is_healthy() { file } else { [] }
+    }
+  }
+
   match command {
     :peaks(source) => print_peaks(read_file(source))
     :samples(source) => print_samples(read_file(source))
@@ -89,13 +112,34 @@ fn run(command: Command) -> Survey {
 
 fn complain(message: Str) { Log.line("readings: {system.unquoted_line(message)}") }
 
+fn report_damage(gaps: [Gap]) {
+  claim Log.line.calls.size == gaps.size
+  claim before complain(message) {
+    gaps.get(Log.line.calls.size) is some(gap) and message == report.describe_gap(gap)
+  }
+
+  for at, gap in gaps {
+    invariant Log.line.calls.size == at
+
+    complain(report.describe_gap(gap))
+  }
+}
+
 fn main() -> u8 {
+  // A damaged file is never passed off as healthy, and each place of damage is reported.
+  claim every run returned survey {
+    result == if survey.is_healthy() { 0 } else { 1 }
+  }
+
+  claim if run failed _ { result > 1 }
+  claim after run returned survey { report_damage(survey.gaps) called }
+
   command = cli.read<Command>("readings") catch e { return cli.report(e) }
   survey = run(command) catch failure {
     complain(failure.message)
     return failure.exit_code
   }
 
-  for gap in survey.gaps { complain(report.describe_gap(gap)) }
+  report_damage(survey.gaps)
   if survey.is_healthy() { 0 } else { exit_damaged }
 }

@@ -38,10 +38,6 @@ pub fn Survey.of<E>(file: [u8], visit: fn(Row) fails E) -> Survey {
 
   claim if succeeds { result.describes(file) }
 
-  claim if succeeds {
-    result.is_healthy() == contents.is_whole(contents.sound_blocks(file, 0), file.size)
-  }
-
   proof contents.only_whole_files_have_no_gaps(file)
   var survey = Survey {}, offset: Size = 0
   spec var seen: [Located] = []
@@ -62,6 +58,7 @@ pub fn Survey.of<E>(file: [u8], visit: fn(Row) fails E) -> Survey {
 // Whether this is the right survey of `file`.
 pub spec fn Survey.describes(self, file: [u8]) -> Bool {
   @gaps == contents.gaps_in(contents.recording_in(file), file.size)
+    and @is_healthy() == contents.is_whole(contents.sound_blocks(file, 0), file.size)
 }
 
 pub fn Survey.is_healthy(self) -> Bool { @gaps.is_empty() }
