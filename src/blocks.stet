@@ -26,6 +26,10 @@ pub data Block { setup: Setup, number: u32, samples: List<Sample> }
 
 pub fn Block.frames(self) -> Size { @samples.size / @setup.channels }
 
+pub spec fn Block.has_whole_frames(self) -> Bool {
+  @samples.size == @frames() * @setup.channels and @frames() <= 64
+}
+
 pub fn Block.first_frame(self) -> Size { Int(@number) * frames_per_block }
 
 // A sound block, which takes up the file's bytes in `start..end`.

@@ -36,6 +36,17 @@ spec fn samples_on_range(history: [Event]) -> Int {
   if range_in_force(earlier) == range_in_force(history) { samples_on_range(earlier) + 1 } else { 1 }
 }
 
+// What should be made of the last sample in `history`.
+pub spec fn latest_reading(history: [Event], settling: u8) -> Reading {
+  some(:sample(sample)) = history.last() else return :no_range
+  marker = marker_in_force(history) else return :no_range
+  if sample.count == -2047 { return :clipped_low }
+  if sample.count == 2047 { return :clipped_high }
+  if samples_on_range(history) <= settling { return :unsettled }
+  microvolts = (sample.count - marker.zero) * marker.range.microvolts_per_count
+  :measured(Value { microvolts, range: marker.range })
+}
+
 pub fn Channel.new(settling: u8) -> Channel {
   claim result.settling == settling and result.history.is_empty()
 
@@ -53,6 +64,7 @@ pub fn Channel.note_damage(edit self) {
 
 pub fn Channel.read(edit self, sample: Sample) -> Reading {
   claim @history == old @history + [:sample(sample)] and @settling == old @settling
+  claim result == latest_reading(@history, @settling)
 
   // A sample is measured exactly when it has a range, is inside the limits, and has settled.
   claim (result is :no_range) == (marker_in_force(@history) is none)

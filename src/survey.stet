@@ -4,6 +4,7 @@ import ./channel { Channel, Reading }
 import ./contents
 import ./peaks { Peaks }
 import ./sequence { Gap, Sequence }
+import ./timeline { Entry }
 import ./unpack
 
 // One sample, and what was made of it. Channels count from 1.
@@ -45,6 +46,7 @@ pub fn Survey.of<E>(file: [u8], visit: fn(Row) fails E) -> Survey {
     invariant seen + contents.sound_blocks(file, offset) == contents.sound_blocks(file, 0)
     invariant survey.recording == contents.without_strays(seen)
     invariant survey.gaps == contents.gaps_among(survey.recording)
+    invariant survey.is_up_to_date()
 
     spec seen = seen + [found]
     if survey.admit(found) { survey.read_block(found.block, visit) }
@@ -57,14 +59,42 @@ pub fn Survey.of<E>(file: [u8], visit: fn(Row) fails E) -> Survey {
 
 // Whether this is the right survey of `file`.
 pub spec fn Survey.describes(self, file: [u8]) -> Bool {
-  @gaps == contents.gaps_in(contents.recording_in(file), file.size)
+  recording = contents.recording_in(file)
+  @gaps == contents.gaps_in(recording, file.size)
+    and @peaks.size == (recording.last()?.block.setup.channels else 0)
+    and (every index, peaks in @peaks {
+      recording.last() is some(last)
+        and peaks.added
+          == timeline.readings(timeline.of(recording, index), last.block.setup.settling)
+    })
     and @is_healthy() == contents.is_whole(contents.sound_blocks(file, 0), file.size)
+}
+
+// Whether a channel and its peaks have been given these entries, and nothing else.
+spec fn Survey.has_followed(self, index: Int, entries: [Entry]) -> Bool {
+  @channels.get(index) is some(channel)
+    and @peaks.get(index) is some(peaks)
+    and channel.history == timeline.events(entries)
+    and peaks.added == timeline.readings(entries, channel.settling)
+}
+
+spec fn Survey.is_up_to_date(self) -> Bool {
+  every index in 0..@channels.size { @has_followed(index, timeline.of(@recording, index)) }
+}
+
+// Whether every channel has got just this far into the latest block.
+spec fn Survey.is_at_frame(self, offset: Int) -> Bool {
+  every index in 0..@channels.size {
+    @has_followed(index, timeline.partway(@recording, index, offset))
+  }
 }
 
 pub fn Survey.is_healthy(self) -> Bool { @gaps.is_empty() }
 
 // Returns whether the block is part of the recording, and if so gets the channels ready for it.
 fn Survey.admit(edit self, found: Located) -> Bool {
+  proved require @is_up_to_date()
+  claim if result { @is_at_frame(0) } else { identical(self, old self) }
   claim if result { @sequence.setup == found.block.setup }
   claim result == contents.continues(old @recording, found.block)
   claim @recording == if result { old @recording + [found] } else { old @recording }
@@ -101,11 +131,31 @@ fn Survey.admit(edit self, found: Located) -> Bool {
 
 fn Survey.read_block<E>(edit self, block: Block, visit: fn(Row) fails E) {
   require @sequence.setup == block.setup
+  proved require @recording.last()?.block == block and block.has_whole_frames() and @is_at_frame(0)
   claim @recording == old @recording and @gaps == old @gaps
+  claim if succeeds { @is_up_to_date() }
 
   var frame = block.first_frame()
   for samples in block.samples.chunks(block.setup.channels) {
+    spec done = frame - block.first_frame()
+    spec left = block.samples[done * block.setup.channels..]
+
+    invariant 0 <= done <= block.frames() and @is_at_frame(done)
+    invariant _rest.remaining() == left.chunks(block.setup.channels).remaining()
+
+    prove every index, sample in samples {
+      timeline.partway(@recording, index, done + 1)
+        == timeline.partway(@recording, index, done) + [:sample(frame, sample)]
+    }
+
     for index, sample in samples {
+      invariant every other in 0..@channels.size {
+        @has_followed(
+          other,
+          timeline.partway(@recording, other, if other < index { done + 1 } else { done }),
+        )
+      }
+
       reading = @channels[index].read(sample)
       @peaks[index].add(frame, reading)
       visit(Row { frame, channel: index + 1, count: sample.count, reading })

@@ -19,6 +19,7 @@ pub fn next_block(file: [u8], from: Size) -> Located? {
   claim never panics
   claim terminates
   claim if result is some(found) { from <= found.start < found.end <= file.size }
+  claim if result is some(found) { found.block.has_whole_frames() }
 
   // Bytes that fail their checksum are never taken for a block.
   claim if result is some(found) { has_checksum(file[found.start..found.end]) }
