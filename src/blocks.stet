@@ -16,6 +16,14 @@ pub table Range  | label: Str | microvolts_per_count: Int {
   volts_200      | "200V"     | 100_000
 }
 
+// Each range's step is ten times the one before, and its name is what 2,000 counts come to.
+claim every range: Range { range.microvolts_per_count == 10.power(Int(range) + 1) }
+
+claim every range: Range {
+  millivolts = 2 * range.microvolts_per_count
+  range.label == if millivolts < 1_000 { "{millivolts}mV" } else { "{millivolts / 1_000}V" }
+}
+
 pub data Marker { range: Range, zero: Count }
 pub data Sample { count: Count, marker: Marker? = none }
 

@@ -58,6 +58,8 @@ pub spec fn without_strays(sound: [Located]) -> [Located] {
 // The blocks that are left of a file's recording.
 pub spec fn recording_in(file: [u8]) -> [Located] { without_strays(sound_blocks(file, 0)) }
 
+pub spec fn frames_in(recording: [Located]) -> Int { recording.sum(found => found.block.frames()) }
+
 // Whether any byte or block is missing between `earlier` and `found`.
 pub spec fn is_after_damage(earlier: [Located], found: Located) -> Bool {
   found.start != end_of(earlier) or found.block.number != number_after(earlier)

@@ -28,6 +28,24 @@ pub type Peaks {
     }
   }
 
+  // Of equal peaks, the one that was added first is kept.
+  claim if @minimum is some(low) { is_first_of_its_value(low, @added) }
+  claim if @maximum is some(high) { is_first_of_its_value(high, @added) }
+
+  claim @measured == @added.count(entry => entry.1 is :measured(_))
+  claim @clipped_low == @added.count(entry => entry.1 is :clipped_low)
+  claim @clipped_high == @added.count(entry => entry.1 is :clipped_high)
+  claim @unsettled == @added.count(entry => entry.1 is :unsettled)
+  claim @no_range == @added.count(entry => entry.1 is :no_range)
+
+spec fn is_first_of_its_value(peak: Peak, added: [(Size, Reading)]) -> Bool {
+  any at in 0..added.size {
+    added[at] == (peak.frame, :measured(peak.value)) and every earlier in 0..at {
+      if added[earlier].1 is :measured(value) { value.microvolts != peak.value.microvolts }
+    }
+  }
+}
+
 pub fn Peaks.new() -> Peaks {
   claim result.added.is_empty()
 

@@ -46,7 +46,7 @@ pub fn Survey.of<E>(file: [u8], visit: fn(Row) fails E) -> Survey {
     invariant seen + contents.sound_blocks(file, offset) == contents.sound_blocks(file, 0)
     invariant survey.recording == contents.without_strays(seen)
     invariant survey.gaps == contents.gaps_among(survey.recording)
-    invariant survey.is_up_to_date()
+    invariant survey.is_up_to_date() and survey.frames == contents.frames_in(survey.recording)
 
     spec seen = seen + [found]
     if survey.admit(found) { survey.read_block(found.block, visit) }
@@ -61,6 +61,7 @@ pub fn Survey.of<E>(file: [u8], visit: fn(Row) fails E) -> Survey {
 pub spec fn Survey.describes(self, file: [u8]) -> Bool {
   recording = contents.recording_in(file)
   @gaps == contents.gaps_in(recording, file.size)
+    and @frames == contents.frames_in(recording)
     and @peaks.size == (recording.last()?.block.setup.channels else 0)
     and (every index, peaks in @peaks {
       recording.last() is some(last)
@@ -96,6 +97,7 @@ fn Survey.admit(edit self, found: Located) -> Bool {
   proved require @is_up_to_date()
   claim if result { @is_at_frame(0) } else { identical(self, old self) }
   claim if result { @sequence.setup == found.block.setup }
+  claim @frames == old @frames
   claim result == contents.continues(old @recording, found.block)
   claim @recording == if result { old @recording + [found] } else { old @recording }
   claim if old @gaps == contents.gaps_among(old @recording) {
@@ -133,7 +135,7 @@ fn Survey.read_block<E>(edit self, block: Block, visit: fn(Row) fails E) {
   require @sequence.setup == block.setup
   proved require @recording.last()?.block == block and block.has_whole_frames() and @is_at_frame(0)
   claim @recording == old @recording and @gaps == old @gaps
-  claim if succeeds { @is_up_to_date() }
+  claim if succeeds { @is_up_to_date() and @frames == old @frames + block.frames() }
 
   var frame = block.first_frame()
   for samples in block.samples.chunks(block.setup.channels) {
@@ -141,6 +143,7 @@ fn Survey.read_block<E>(edit self, block: Block, visit: fn(Row) fails E) {
     spec left = block.samples[done * block.setup.channels..]
 
     invariant 0 <= done <= block.frames() and @is_at_frame(done)
+    invariant @frames == old @frames + done
     invariant _rest.remaining() == left.chunks(block.setup.channels).remaining()
 
     prove every index, sample in samples {
