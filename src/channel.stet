@@ -20,7 +20,7 @@ pub type Channel {
   }
 
 // The latest marker, unless damage has come since.
-spec fn marker_in_force(history: [Event]) -> Marker? {
+pub spec fn marker_in_force(history: [Event]) -> Marker? {
   some(:sample(latest)) = history.last() else return none
   latest.marker else marker_in_force(history[..history.size - 1])
 }
@@ -28,7 +28,7 @@ spec fn marker_in_force(history: [Event]) -> Marker? {
 spec fn range_in_force(history: [Event]) -> Range? { marker_in_force(history)?.range }
 
 // How many of the latest samples in a row are known to be on the range that's now in force.
-spec fn samples_on_range(history: [Event]) -> Int {
+pub spec fn samples_on_range(history: [Event]) -> Int {
   claim 0 <= result <= history.size
 
   if range_in_force(history) is none { return 0 }

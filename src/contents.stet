@@ -115,3 +115,16 @@ pub proof fn whole_files_are_all_blocks(file: [u8]) {
   sound_blocks_are_in_order(file, 0)
   if is_unbroken(sound) { unbroken_blocks_join_up(file, sound) }
 }
+
+pub proof fn recordings_are_regular(file: [u8]) {
+  claim is_regular(recording_in(file))
+
+  sound_blocks_have_whole_frames(file, 0)
+  strays_leave_one_setup(sound_blocks(file, 0))
+}
+
+pub spec fn is_regular(recording: [Located]) -> Bool {
+  every found in recording {
+    found.block.has_whole_frames() and found.block.setup == recording[0].block.setup
+  }
+}

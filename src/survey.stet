@@ -2,7 +2,7 @@
 import ./blocks { Block, Count, Located }
 import ./channel { Channel, Reading }
 import ./contents
-import ./peaks { Peaks }
+import ./peaks { Peak, Peaks }
 import ./sequence { Gap, Sequence }
 import ./timeline { Entry }
 import ./unpack
@@ -167,4 +167,29 @@ fn Survey.read_block<E>(edit self, block: Block, visit: fn(Row) fails E) {
     frame += 1
     @frames += 1
   }
+}
+
+// What the table promises: a channel's peaks are true measurements among its own samples in the
+// file, and no such measurement is beyond them.
+pub proof fn peaks_are_the_true_extremes(survey: Survey, file: [u8], index: Size, peak: Peak) {
+  require survey.describes(file), index < survey.peaks.size
+
+  spec recording = contents.recording_in(file)
+  spec settling = recording.last()?.block.setup.settling else 0
+  spec is_true =
+    timeline.has_measurement(timeline.of(recording, index), settling, peak.frame, peak.value)
+  spec peaks = survey.peaks[index]
+  claim if peaks.minimum == peak or peaks.maximum == peak { is_true }
+  claim if is_true {
+    peaks.minimum is some(low)
+      and peaks.maximum is some(high)
+      and low.value.microvolts <= peak.value.microvolts <= high.value.microvolts
+  }
+
+  timeline.measured_readings_are_true(
+    timeline.of(recording, index),
+    settling,
+    peak.frame,
+    peak.value,
+  )
 }

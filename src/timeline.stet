@@ -1,8 +1,10 @@
 // What a recording holds for one channel, and what should be made of it. Like contents.stet, this
 // is only for claims. Here channels count from 0.
-import ./blocks { Block, Located, Sample }
-import ./channel { Event, Reading }
+import ./blocks { Block, Located, Marker, Range, Sample }
+import ./channel { Event, Reading, Value }
 import ./contents
+
+part proofs/timeline
 
 pub type Entry = sample(frame: Size, sample: Sample) | damage
 
@@ -49,4 +51,85 @@ pub spec fn readings(entries: [Entry], settling: u8) -> [(Size, Reading)] {
   earlier = readings(entries[..entries.size - 1], settling)
   :sample(frame, _) = last else return earlier
   earlier + [(frame, channel.latest_reading(events(entries), settling))]
+}
+
+// The harm that a mix-up would do: a channel's entries are all the samples that are stored for it,
+// each with its own frame, and none of another channel's.
+pub proof fn has_own_samples(file: [u8], index: Size, frame: Size, sample: Sample) {
+  spec recording = contents.recording_in(file)
+
+  require recording.last() is some(last) and index < last.block.setup.channels
+
+  claim of(recording, index).has(:sample(frame, sample))
+    == any found in recording { stores(found.block, index, frame, sample) }
+
+  contents.recordings_are_regular(file)
+  has_samples_of_blocks(recording, index, frame, sample)
+}
+
+spec fn stores(block: Block, index: Size, frame: Size, sample: Sample) -> Bool {
+  offset = frame - block.number * 64
+  0 <= offset < block.frames()
+    and block.samples.get(offset * block.setup.channels + index) == sample
+}
+
+// Whether a frame's sample is a true measurement of `value`. This is worded from the harm that a
+// false one would do, and uses none of channel.stet's definitions.
+pub spec fn has_measurement(entries: [Entry], settling: u8, frame: Size, value: Value) -> Bool {
+  any at in 0..entries.size {
+    entries[at] is :sample(its_frame, _)
+      and its_frame == frame
+      and shows(entries, at, settling, value)
+  }
+}
+
+spec fn shows(entries: [Entry], at: Int, settling: u8, value: Value) -> Bool {
+  entries.get(at) is some(:sample(_, sample))
+    and -2047 < sample.count < 2047
+    and has_settled(entries, at, settling, value.range)
+    and any marker: Marker {
+      is_in_force(entries, at, marker)
+        and value.range == marker.range
+        and value.microvolts == (sample.count - marker.zero) * marker.range.microvolts_per_count
+    }
+}
+
+// Whether `marker` was stated at or before `at`, with no damage and no other marker since.
+spec fn is_in_force(entries: [Entry], at: Int, marker: Marker) -> Bool {
+  any stated in 0..at + 1 {
+    entries.get(stated) is some(:sample(_, stating))
+      and stating.marker == marker
+      and every later in stated + 1..at + 1 {
+        entries.get(later) is some(:sample(_, other)) and other.marker is none
+      }
+  }
+}
+
+// Whether `range` was stated at least `settling` samples before `at`, with no damage or switch
+// since.
+spec fn has_settled(entries: [Entry], at: Int, settling: Size, range: Range) -> Bool {
+  any stated in 0..at + 1 - settling {
+    entries.get(stated) is some(:sample(_, stating))
+      and stating.marker?.range == range
+      and every later in stated..at + 1 {
+        entries.get(later) is some(:sample(_, other))
+          and (other.marker is none or other.marker?.range == range)
+      }
+  }
+}
+
+pub proof fn measured_readings_are_true(entries: [Entry], settling: u8, frame: Size, value: Value) {
+  claim readings(entries, settling).has((frame, :measured(value)))
+    == has_measurement(entries, settling, frame, value)
+
+  if not entries.is_empty() {
+    earlier = entries[..entries.size - 1]
+    measured_readings_are_true(earlier, settling, frame, value)
+    latest_reading_is_true(entries, settling, value)
+    prove every at in 0..earlier.size {
+      shows(entries, at, settling, value) == shows(earlier, at, settling, value)
+    } by {
+      later_entries_change_nothing(entries, at, settling, value)
+    }
+  }
 }

@@ -41,3 +41,19 @@ proof fn unbroken_blocks_join_up(file: [u8], sound: [Located]) {
 
   if not sound.is_empty() { unbroken_blocks_join_up(file, sound[..sound.size - 1]) }
 }
+
+proof fn sound_blocks_have_whole_frames(file: [u8], from: Size) {
+  decreases file.size - from
+  claim every found in sound_blocks(file, from) { found.block.has_whole_frames() }
+
+  if unpack.next_block(file, from) is some(found) {
+    sound_blocks_have_whole_frames(file, found.end)
+  }
+}
+
+proof fn strays_leave_one_setup(sound: [Located]) {
+  require every found in sound { found.block.has_whole_frames() }
+  claim is_regular(without_strays(sound))
+
+  if not sound.is_empty() { strays_leave_one_setup(sound[..sound.size - 1]) }
+}

@@ -1,0 +1,67 @@
+part of timeline
+
+proof fn has_samples_of_frames(
+  block: Block,
+  index: Size,
+  frames: Size,
+  frame: Size,
+  sample: Sample,
+) {
+  require block.has_whole_frames(), index < block.setup.channels, frames <= block.frames()
+  claim in_block(block, index, frames).has(:sample(frame, sample))
+    == (stores(block, index, frame, sample) and frame < block.number * 64 + frames)
+
+  if frames > 0 {
+    has_samples_of_frames(block, index, frames - 1, frame, sample)
+  }
+}
+
+proof fn has_samples_of_blocks(recording: [Located], index: Size, frame: Size, sample: Sample) {
+  require every found in recording {
+    found.block.has_whole_frames() and index < found.block.setup.channels
+  }
+
+  claim of(recording, index).has(:sample(frame, sample))
+    == any found in recording { stores(found.block, index, frame, sample) }
+
+  if recording.last() is some(last) {
+    has_samples_of_blocks(recording[..recording.size - 1], index, frame, sample)
+    has_samples_of_frames(last.block, index, last.block.frames(), frame, sample)
+  }
+}
+
+proof fn later_entries_change_nothing(entries: [Entry], at: Size, settling: u8, value: Value) {
+  require at < entries.size - 1
+  claim shows(entries, at, settling, value)
+    == shows(entries[..entries.size - 1], at, settling, value)
+}
+
+proof fn marker_is_the_latest(entries: [Entry], marker: Marker) {
+  claim (channel.marker_in_force(events(entries)) == marker)
+    == is_in_force(entries, entries.size - 1, marker)
+
+  if not entries.is_empty() { marker_is_the_latest(entries[..entries.size - 1], marker) }
+}
+
+proof fn settling_is_counted(entries: [Entry], settling: Size, range: Range) {
+  claim (channel.marker_in_force(events(entries))?.range == range
+      and channel.samples_on_range(events(entries)) > settling)
+    == has_settled(entries, entries.size - 1, settling, range)
+
+  if not entries.is_empty() {
+    settling_is_counted(entries[..entries.size - 1], max(settling - 1, 0), range)
+  }
+}
+
+proof fn latest_reading_is_true(entries: [Entry], settling: u8, value: Value) {
+  claim (channel.latest_reading(events(entries), settling) == :measured(value))
+    == shows(entries, entries.size - 1, settling, value)
+
+  settling_is_counted(entries, settling, value.range)
+  prove every marker: Marker {
+    (channel.marker_in_force(events(entries)) == marker)
+      == is_in_force(entries, entries.size - 1, marker)
+  } by {
+    marker_is_the_latest(entries, marker)
+  }
+}
