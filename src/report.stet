@@ -52,6 +52,8 @@ pub const sample_headings = "frame,channel,count,status,volts,range\n"
 
 // Only a measured sample has volts, so a spreadsheet's own maximum of that column is safe too.
 pub fn sample_line(row: Row) -> Text {
+  claim if row.reading is not :measured(_) { result.ends_with(",,\n") }
+
   outcome: Text = match row.reading {
     :measured(value) => "measured,{volts(value)},{value.range.label}"
     :clipped_low => "clipped low,,"

@@ -30,3 +30,23 @@ test "$code" = 1
 test "$(grep -c 'damage at byte' err)" = 1
 ./arltool unpack < large.arl | tail -n +2 | tr ' ' '\n' | cut -d ']' -f 2 > old_counts
 tail -n +2 samples.csv | cut -d , -f 3 | cmp - old_counts
+
+# Work out each row's place, status and volts. After the gap, there's no range until the next switch.
+awk -F , 'NR > 1 {
+  channel = (NR - 2) % 16 + 1
+  if (channel == 1) {
+    if ($1 != next_frame) { gaps++; is_lost = 1 }
+    frame = $1
+    next_frame = frame + 1
+  }
+
+  step = frame % 1000
+  if (step == 0) is_lost = 0
+  is_high = frame % 2000 >= 1000
+  if (is_lost) { outcome = "no range,,"; lost_rows++ }
+  else if (step < 3) outcome = "unsettled,,"
+  else if (step == 700) outcome = "clipped low,,"
+  else outcome = sprintf("measured,%.6f,%s", ($3 - channel) / (is_high ? 100 : 1000), is_high ? "20V" : "2V")
+  if ($0 != frame "," channel "," $3 "," outcome) { print "line " NR " is wrong: " $0; exit 1 }
+}
+END { if (gaps != 1 || lost_rows == 0 || next_frame != 250000) exit 1 }' samples.csv
