@@ -1,5 +1,5 @@
 // Reads a whole file, passing each sample to its channel and each reading to that channel's peaks.
-import ./blocks { Block, Count, Located }
+import ./blocks { Block, Count, Located, Sample }
 import ./channel { Channel, Reading }
 import ./contents
 import ./peaks { Peak, Peaks }
@@ -83,10 +83,11 @@ spec fn Survey.is_up_to_date(self) -> Bool {
   every index in 0..@channels.size { @has_followed(index, timeline.of(@recording, index)) }
 }
 
-// Whether every channel has got just this far into the latest block.
-spec fn Survey.is_at_frame(self, offset: Int) -> Bool {
+// Whether the next sample to read is channel `next`'s, `offset` frames into the latest block.
+spec fn Survey.is_at(self, offset: Int, next: Int) -> Bool {
   every index in 0..@channels.size {
-    @has_followed(index, timeline.partway(@recording, index, offset))
+    frames = if index < next { offset + 1 } else { offset }
+    @has_followed(index, timeline.partway(@recording, index, frames))
   }
 }
 
@@ -95,7 +96,7 @@ pub fn Survey.is_healthy(self) -> Bool { @gaps.is_empty() }
 // Returns whether the block is part of the recording, and if so gets the channels ready for it.
 fn Survey.admit(edit self, found: Located) -> Bool {
   proved require @is_up_to_date()
-  claim if result { @is_at_frame(0) } else { identical(self, old self) }
+  claim if result { @is_at(0, 0) } else { identical(self, old self) }
   claim if result { @sequence.setup == found.block.setup }
   claim @frames == old @frames
   claim result == contents.continues(old @recording, found.block)
@@ -133,7 +134,7 @@ fn Survey.admit(edit self, found: Located) -> Bool {
 
 fn Survey.read_block<E>(edit self, block: Block, visit: fn(Row) fails E) {
   require @sequence.setup == block.setup
-  proved require @recording.last()?.block == block and block.has_whole_frames() and @is_at_frame(0)
+  proved require @recording.last()?.block == block and block.has_whole_frames() and @is_at(0, 0)
   claim @recording == old @recording and @gaps == old @gaps
   claim if succeeds { @is_up_to_date() and @frames == old @frames + block.frames() }
 
@@ -142,31 +143,42 @@ fn Survey.read_block<E>(edit self, block: Block, visit: fn(Row) fails E) {
     spec done = frame - block.first_frame()
     spec left = block.samples[done * block.setup.channels..]
 
-    invariant 0 <= done <= block.frames() and @is_at_frame(done)
+    invariant 0 <= done <= block.frames() and @is_at(done, 0)
     invariant @frames == old @frames + done
     invariant _rest.remaining() == left.chunks(block.setup.channels).remaining()
 
-    prove every index, sample in samples {
-      timeline.partway(@recording, index, done + 1)
-        == timeline.partway(@recording, index, done) + [:sample(frame, sample)]
-    }
-
     for index, sample in samples {
-      invariant every other in 0..@channels.size {
-        @has_followed(
-          other,
-          timeline.partway(@recording, other, if other < index { done + 1 } else { done }),
-        )
-      }
+      invariant @is_at(done, index)
 
-      reading = @channels[index].read(sample)
-      @peaks[index].add(frame, reading)
+      proof timeline.grows_by_one_sample(@recording, index, done)
+      reading = @read_sample(index, frame, sample, proof_only(done))
       visit(Row { frame, channel: index + 1, count: sample.count, reading })
     }
 
     frame += 1
     @frames += 1
   }
+}
+
+fn Survey.read_sample(
+  edit self,
+  index: Size,
+  frame: Size,
+  sample: Sample,
+  offset: ProofOnly<Int>,
+) -> Reading {
+  require index < @channels.size
+  proved require @is_at(offset, index)
+  proved require timeline.partway(@recording, index, offset + 1)
+    == timeline.partway(@recording, index, offset) + [:sample(frame, sample)]
+  claim @is_at(offset, index + 1)
+  claim @recording == old @recording and @gaps == old @gaps and @frames == old @frames
+
+  spec entries = timeline.partway(@recording, index, offset)
+  reading = @channels[index].read(sample)
+  @peaks[index].add(frame, reading)
+  prove @has_followed(index, entries + [:sample(frame, sample)])
+  reading
 }
 
 // What the table promises: a channel's peaks are true measurements among its own samples in the

@@ -34,6 +34,15 @@ pub spec fn partway(recording: [Located], index: Int, frames: Int) -> [Entry] {
   of(earlier, index) + damage_before(earlier, last) + in_block(last.block, index, frames)
 }
 
+pub proof fn grows_by_one_sample(recording: [Located], index: Size, offset: Size) {
+  claim if recording.last()?.block is some(block)
+      and offset < min(block.frames(), 64)
+      and block.samples.get(offset * block.setup.channels + index) is some(sample) {
+    partway(recording, index, offset + 1)
+      == partway(recording, index, offset) + [:sample(block.number * 64 + offset, sample)]
+  }
+}
+
 // Damage before the first block is left out, since there's no range to lose yet.
 spec fn damage_before(earlier: [Located], found: Located) -> [Entry] {
   if not earlier.is_empty() and contents.is_after_damage(earlier, found) { [:damage] } else { [] }
