@@ -99,8 +99,6 @@ pub proof fn every_byte_is_accounted_for(recording: [Located], file_size: Size, 
   require offset < file_size
   claim (any found in recording { found.start <= offset < found.end })
     or any gap in gaps_in(recording, file_size) { gap.start <= offset < gap.end }
-
-  earlier_bytes_are_accounted_for(recording, offset)
 }
 
 pub spec fn bytes_of(file: [u8], sound: [Located]) -> [u8] {

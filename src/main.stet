@@ -118,11 +118,7 @@ fn report_damage(gaps: [Gap]) {
     gaps.get(Log.line.calls.size) is some(gap) and message == report.describe_gap(gap)
   }
 
-  for at, gap in gaps {
-    invariant Log.line.calls.size == at
-
-    complain(report.describe_gap(gap))
-  }
+  for gap in gaps { complain(report.describe_gap(gap)) }
 }
 
 fn main() -> u8 {

@@ -135,10 +135,5 @@ pub proof fn measured_readings_are_true(entries: [Entry], settling: u8, frame: S
     earlier = entries[..entries.size - 1]
     measured_readings_are_true(earlier, settling, frame, value)
     latest_reading_is_true(entries, settling, value)
-    prove every at in 0..earlier.size {
-      shows(entries, at, settling, value) == shows(earlier, at, settling, value)
-    } by {
-      later_entries_change_nothing(entries, at, settling, value)
-    }
   }
 }

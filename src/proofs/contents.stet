@@ -25,16 +25,6 @@ proof fn unbroken_means_no_gaps(sound: [Located]) {
   if not sound.is_empty() { unbroken_means_no_gaps(sound[..sound.size - 1]) }
 }
 
-proof fn earlier_bytes_are_accounted_for(recording: [Located], offset: Size) {
-  claim offset >= end_of(recording)
-    or (any found in recording { found.start <= offset < found.end })
-    or any gap in gaps_among(recording) { gap.start <= offset < gap.end }
-
-  if not recording.is_empty() {
-    earlier_bytes_are_accounted_for(recording[..recording.size - 1], offset)
-  }
-}
-
 proof fn unbroken_blocks_join_up(file: [u8], sound: [Located]) {
   require is_unbroken(sound), every found in sound { found.start <= found.end <= file.size }
   claim bytes_of(file, sound) == file[..end_of(sound)]

@@ -30,12 +30,6 @@ proof fn has_samples_of_blocks(recording: [Located], index: Size, frame: Size, s
   }
 }
 
-proof fn later_entries_change_nothing(entries: [Entry], at: Size, settling: u8, value: Value) {
-  require at < entries.size - 1
-  claim shows(entries, at, settling, value)
-    == shows(entries[..entries.size - 1], at, settling, value)
-}
-
 proof fn marker_is_the_latest(entries: [Entry], marker: Marker) {
   claim (channel.marker_in_force(events(entries)) == marker)
     == is_in_force(entries, entries.size - 1, marker)
