@@ -127,6 +127,7 @@ fn main() -> u8 {
     result == if survey.is_healthy() { 0 } else { 1 }
   }
 
+  claim cli.read<Command> failed _ or run called
   claim if run failed _ { result > 1 }
   claim after run returned survey { report_damage(survey.gaps) called }
 
