@@ -35,6 +35,12 @@ cmp out bench.arl
 head -c 30 bench.arl | expect_exit 1 "$PROGRAM" peaks -
 expect_text err 'damage at byte 0: 30 bytes skipped'
 
+# A reader that stops early is still told of the damage. These rows are too many for a pipe to hold.
+{ echo 'run 1 channels 1 settling 0'; yes '[2V,0]1' | head -n 100000; } | ./arltool pack > long.arl
+tail -c +2 long.arl | "$PROGRAM" samples - 2> err | head -n 2 > out
+expect_text out '64,1,1,measured,0.001000,2V'
+expect_text err 'damage at byte 0: 399 bytes skipped, frames 0 to 63 lost'
+
 expect_exit 2 "$PROGRAM" peaks missing
 expect_text err 'no such file or folder'
 
