@@ -26,6 +26,14 @@ const exit_disagreement: u8 = 4
 
 type Failure { exit_code: u8, message: Text }
 
+// No command prints until the old code has agreed and all of the damage has been reported, since
+// whoever reads the output may stop at any point.
+claim before io.with_stdout(_) {
+  any cross_check.check returned checked { report_damage(checked.survey.gaps) returned _ }
+}
+
+claim never uses Stdout except [io.with_stdout, cli.read, cli.report]
+
 fn read_file(source: cli.FileOrDash) -> List<u8> {
   claim if succeeds {
     any io.Reader.read_all returned bytes { bytes == result }
