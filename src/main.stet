@@ -44,13 +44,19 @@ fn read_file(source: cli.FileOrDash) -> List<u8> {
   }
 }
 
+fn check_and_report(file: [u8]) -> cross_check.Checked {
+  checked = cross_check.check(file)
+  report_damage(checked.survey.gaps)
+  checked
+}
+
 fn print_peaks(file: [u8]) -> Survey {
   // Nothing is printed unless the old code has agreed about this file.
   claim before io.with_stdout(_) { cross_check.check(file) returned _ }
   claim if succeeds { result.describes(file) }
   claim if succeeds { io.printed() == report.peak_table(result).bytes }
 
-  survey = cross_check.check(file).survey
+  survey = check_and_report(file).survey
   io.with_stdout(add => add(report.peak_table(survey)))
   survey
 }
@@ -60,7 +66,7 @@ fn print_samples(file: [u8]) -> Survey {
   claim before io.with_stdout(_) { cross_check.check(file) returned _ }
   claim if succeeds { result.describes(file) }
 
-  survey = cross_check.check(file).survey
+  survey = check_and_report(file).survey
   io.with_stdout(add => {
     add(report.sample_headings)
     _ = Survey.of(file, row => add(report.sample_line(row)))
@@ -77,7 +83,7 @@ fn print_repacked(file: [u8]) -> Survey {
     io.printed() == if result.is_healthy() { file } else { [] }
   }
 
-  checked = cross_check.check(file)
+  checked = check_and_report(file)
   if checked.survey.is_healthy() {
     io.with_stdout(add => add(checked.repacked))
   } else {
@@ -137,7 +143,7 @@ fn main() -> u8 {
 
   claim cli.read<Command> failed _ or run called
   claim if run failed _ { result > 1 }
-  claim after run returned survey { report_damage(survey.gaps) called }
+  claim run never returned _ or any run returned survey { report_damage(survey.gaps) returned _ }
 
   command = cli.read<Command>("readings") catch e { return cli.report(e) }
   survey = run(command) catch failure {
@@ -145,6 +151,5 @@ fn main() -> u8 {
     return failure.exit_code
   }
 
-  report_damage(survey.gaps)
   if survey.is_healthy() { 0 } else { exit_damaged }
 }

@@ -107,7 +107,7 @@ test "samples keep their frame numbers after damage" with scenarios {
 }
 
 test "a damaged file isn't repacked" with scenarios {
-  stderr = "readings: a damaged file can't be repacked\n{damage_message}"
+  stderr = "{damage_message}readings: a damaged file can't be repacked\n"
   expect run_on(damaged(), "repack in") == CommandResult { exit_code: 1, stderr }
 }
 
@@ -245,7 +245,7 @@ fn expect_output(expected: Case) {
     if not expected.is_healthy {
       expect run_command("repack in") == CommandResult {
         exit_code,
-        stderr: "readings: a damaged file can't be repacked\n{stderr}",
+        stderr: "{stderr}readings: a damaged file can't be repacked\n",
       }
     }
   })
