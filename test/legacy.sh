@@ -27,3 +27,10 @@ for frame in '1' '1 2048' '1 -2048' '[3V,0]1 1' '[2V,2048]1 1' '[2V,0 1 1' '1 x'
   fi
   grep -q '^arltool: ' err
 done
+
+# If a short line took its sample from the next one, channel 1's 20 mV would be 200 V on channel 2.
+printf 'run 1 channels 2 settling 0\n[20mV,0]1 [200V,0]1\n2000\n2000\n' > short.txt
+if ./arltool pack < short.txt > out 2> err; then
+  echo "packed a listing whose lines lack a sample"
+  exit 1
+fi
