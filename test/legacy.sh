@@ -34,3 +34,27 @@ if ./arltool pack < short.txt > out 2> err; then
   echo "packed a listing whose lines lack a sample"
   exit 1
 fi
+
+# Try every way to put nothing, a space or a new line before each of four samples. Only the layout
+# with a line for each frame may be packed, and it has to come back as it was.
+for channels in 1 2 4; do
+  packed=0
+  for layout in $(seq 0 80); do
+    awk -v channels="$channels" -v layout="$layout" 'BEGIN {
+      printf "run 1 channels %d settling 0", channels
+      for (sample = 1; sample <= 4; sample++) {
+        printf "%s-%d", layout % 3 == 0 ? "" : layout % 3 == 1 ? " " : "\n", sample
+        layout = int(layout / 3)
+      }
+      print ""
+    }' > layout.txt
+
+    if ./arltool pack < layout.txt > out 2> err; then
+      ./arltool unpack < out | diff layout.txt -
+      packed=$((packed + 1))
+    else
+      grep -q '^arltool: ' err
+    fi
+  done
+  test "$packed" = 1
+done
