@@ -7,6 +7,7 @@
  *     [2V,3]120 [20mV,0]-5
  *     121 -4
  */
+#include <ctype.h>
 #include <errno.h>
 #include <stdio.h>
 #include <stdlib.h>
@@ -36,7 +37,15 @@ static char *read_input(size_t *size) {
   return input;
 }
 
-static void skip_spaces(char **text) { *text += strspn(*text, " \t\r\n"); }
+static void skip_spaces(char **text) { *text += strspn(*text, " \t\r"); }
+
+static void skip_blank_lines(char **text) { *text += strspn(*text, " \t\r\n"); }
+
+static void end_line(char **text, const char *end) {
+  skip_spaces(text);
+  if (*text < end && **text != '\n') die("expected the end of the line");
+  skip_blank_lines(text);
+}
 
 static int accept(char **text, const char *word) {
   skip_spaces(text);
@@ -48,10 +57,13 @@ static int accept(char **text, const char *word) {
 /* Reads `prefix`, and then a number from `low` to `high`. */
 static int read_number(char **text, const char *prefix, int low, int high) {
   if (!accept(text, prefix)) die("a heading or a marker is malformed");
+  skip_spaces(text);
   char *start = *text;
   errno = 0;
   long number = strtol(start, text, 10);
-  if (*text == start) die("expected a number");
+
+  /* strtol would look for a number on the next line too. */
+  if (*text == start || isspace((unsigned char)*start)) die("expected a number");
   if (errno != 0 || number < low || number > high) die("a number is out of range");
   return (int)number;
 }
@@ -66,13 +78,14 @@ static struct arl_sample read_sample(char **text) {
     if (!accept(text, "]")) die("a marker isn't closed");
   }
   sample.count = read_number(text, "", -ARL_FULL_SCALE, ARL_FULL_SCALE);
+  if (**text != 0 && !isspace((unsigned char)**text)) die("expected a space after a sample");
   return sample;
 }
 
 static void write_block(struct arl_block *block) {
   uint8_t bytes[ARL_MAX_BLOCK_BYTES];
   size_t size = arl_pack(block, bytes);
-  if (size == 0) die("the last frame is incomplete");
+  if (size == 0) abort(); /* The listing's numbers and frames were checked as it was read. */
   fwrite(bytes, 1, size, stdout);
   block->number++;
   block->sample_count = 0;
@@ -80,12 +93,17 @@ static void write_block(struct arl_block *block) {
 
 static void pack(char *text, const char *end) {
   struct arl_block block = {0};
+  skip_blank_lines(&text);
   block.run = (uint16_t)read_number(&text, "run", 0, UINT16_MAX);
   block.channels = (uint8_t)read_number(&text, "channels", 1, ARL_MAX_CHANNELS);
   block.settling = (uint8_t)read_number(&text, "settling", 0, UINT8_MAX);
+  end_line(&text, end);
 
-  for (skip_spaces(&text); text < end; skip_spaces(&text)) {
-    block.samples[block.sample_count++] = read_sample(&text);
+  while (text < end) {
+    for (int channel = 0; channel < block.channels; channel++) {
+      block.samples[block.sample_count++] = read_sample(&text);
+    }
+    end_line(&text, end);
     if (block.sample_count == (size_t)block.channels * ARL_BLOCK_FRAMES) write_block(&block);
   }
   write_block(&block);

@@ -7,9 +7,12 @@ cc -O2 -Wall -Wextra -Werror -o arltool "$project"/legacy/*.c
 # FORMAT.md, worked by hand. The words are 800 002 ffd 123 801, and gzip supplies the checksum.
 printf '\245\132\000\007\001\002\000\000\000\000\000\005\200\000\002\377\321\043\200\020' > checked
 checksum=$(gzip < checked | tail -c 8 | od -An -tx1 -N4 | awk '{ print $4 $3 $2 $1 }')
-echo 'run 7 channels 1 settling 2 [2V,-3]291 -2047' | ./arltool pack > tiny.arl
+printf 'run 7 channels 1 settling 2\n[2V,-3]291\n-2047\n' | ./arltool pack > tiny.arl
 head -c 20 tiny.arl | cmp - checked
 test "$(tail -c +21 tiny.arl | od -An -tx1 | tr -d ' ')" = "$checksum"
+
+# Blank lines, extra spaces, CR LF and a last line with no end make no difference.
+printf '\nrun 7 channels 1 settling 2\r\n\t[2V,-3] 291 \r\n\r\n-2047' | ./arltool pack | cmp - tiny.arl
 
 ./arltool pack < "$project/examples/bench.txt" | ./arltool unpack | cmp - "$project/examples/bench.txt"
 
@@ -21,7 +24,7 @@ sed 2,65d ramp.txt > rest.txt
 tail -c +6 ramp.arl | ./arltool unpack | cmp - rest.txt
 
 for frame in '1' '1 2048' '1 -2048' '[3V,0]1 1' '[2V,2048]1 1' '[2V,0 1 1' '1 x'; do
-  if echo "run 1 channels 2 settling 0 $frame" | ./arltool pack > out 2> err; then
+  if printf 'run 1 channels 2 settling 0\n%s\n' "$frame" | ./arltool pack > out 2> err; then
     echo "packed the bad frame $frame"
     exit 1
   fi
