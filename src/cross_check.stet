@@ -52,6 +52,9 @@ pub fn check(file: [u8]) -> Checked {
     OldCodec.pack.calls.size == sound.size and packer_agrees(file, sound)
   }
 
+  // A file is only refused if the old code really did disagree.
+  claim if fails { not (unpacker_agrees(sound) and packer_agrees(file, sound)) }
+
   proof contents.whole_files_are_all_blocks(file)
   var old_unpacker = Unpacker.open(file), repacked = List<u8>(), offset: Size = 0
   repacked.reserve(file.size)
