@@ -24,7 +24,14 @@ pub fn next_block(file: [u8], from: Size) -> Located? {
   // Bytes that fail their checksum are never taken for a block.
   claim if result is some(found) { has_checksum(file[found.start..found.end]) }
 
+  claim if result is some(found) { has_header(file[found.start..], found.block) }
+
+  // However long the damage is, the search tries every byte of it.
+  claim every start in from..(result?.start else file.size) { not starts_block(file, start) }
+
   for start in from..file.size {
+    invariant every earlier in from..start { not starts_block(file, earlier) }
+
     if block_size(file[start..]) is some(size) {
       end = start + size
       if read_block(file[start..end]) is some(block) { return Located { start, end, block } }
@@ -32,6 +39,20 @@ pub fn next_block(file: [u8], from: Size) -> Located? {
   }
 
   none
+}
+
+spec fn starts_block(file: [u8], start: Size) -> Bool {
+  start < file.size
+    and block_size(file[start..]) is some(size)
+    and read_block(file[start..start + size]) is not none
+}
+
+spec fn has_header(bytes: [u8], block: Block) -> Bool {
+  bytes.be16(0) == 0xa55a
+    and bytes.be16(2) == block.setup.run
+    and bytes.get(4) == block.setup.channels
+    and bytes.get(5) == block.setup.settling
+    and bytes.be32(6) == block.number
 }
 
 spec fn has_checksum(block: [u8]) -> Bool {

@@ -51,6 +51,17 @@ test "unpacking undoes the old packer" (setup: Setup, samples: List<Sample>, siz
   expect agreed_blocks(packed(recording)) == recording
 }
 
+test "every bit of a block's number is read" {
+  block = Block { setup: single, number: u32(1) << each(0..32), samples: [plain(1)] }
+  expect agreed_blocks(packed([block])) == [block]
+}
+
+test "a block is found after a long stretch of damage" {
+  recording = blocks_of(single, [plain(1)])
+  noise = List.filled(100_000, u8(each(0x00, 0xa5, 0xff)))
+  expect agreed_blocks(noise + packed(recording)) == recording
+}
+
 test "a good checksum doesn't excuse a block that breaks the format" {
   file = each(
     sealed(0, []),
