@@ -6,6 +6,9 @@ SPEC.md is a brief, so these were decided here.
 - **What is the logger's format?** None was given, so FORMAT.md defines one. Files from a real logger would need the old codec and the new unpacker changed to match.
 - **How soon after a switch is too soon?** Each file says how many samples its logger takes to settle. The count starts with the sample that follows the marker.
 - **Is the first marker after damage a switch?** The range before it is unknown, and a switch may have been lost, so it's treated as one. So is a channel's first marker in the file. That can leave out a few good samples, but never lets in an unsettled one.
+- **Should one misplaced block cost the rest of a recording?** Blocks are judged in the file's order. So one block of another run at the front makes the table that run's, and a late block that comes early has all those below its number skipped. Both are reported as damage. The alternative is to keep the longest series of blocks that fit together.
+- **Is a channel with no first marker damage?** FORMAT.md says that the logger always writes one. Here its samples have no range, and the file can still be healthy. The alternative is to exit with 1, and refuse to repack it.
+- **Should the old command report damage?** `arltool unpack` lists every sound block and exits with 0, so packing its listing hides the damage. Rules 4 and 7 below are kept only by `readings`. The alternative is a line in the listing for each place of damage, which `pack` would refuse.
 
 ## Rules that must always hold
 1. Raw counts agree exactly with the old unpacker.
@@ -24,4 +27,4 @@ SPEC.md is a brief, so these were decided here.
 - Any skipped byte is damage, and makes every channel forget its range, even if no frame was lost.
 - The first sound block says which recording a file holds. A block is skipped as damage if it has another run number, channel count or settling time, if its number isn't above the last accepted one's, or if it comes after the recording's last block.
 - Frames keep their original numbers after damage. An empty file is damaged, since it has no last block.
-- Samples before a channel's first marker have no range, but aren't damage.
+- `arltool pack` refuses a line that doesn't have exactly one sample for each channel, with spaces between them. It skips blank lines.
