@@ -8,16 +8,19 @@ SPEC.md is a brief, so these were decided here.
 - **Is the first marker after damage a switch?** The range before it is unknown, and a switch may have been lost, so it's treated as one. So is a channel's first marker in the file. That can leave out a few good samples, but never lets in an unsettled one.
 - **Should one misplaced block cost the rest of a recording?** Blocks are judged in the file's order. So one block of another run at the front makes the table that run's, and a late block that comes early has all those below its number skipped. Both are reported as damage. The alternative is to keep the longest series of blocks that fit together.
 - **Is a channel with no first marker damage?** FORMAT.md says that the logger always writes one. Here its samples have no range, and the file can still be healthy. The alternative is to exit with 1, and refuse to repack it.
-- **Should the old command report damage?** `arltool unpack` lists every sound block and exits with 0, so packing its listing hides the damage. Rules 4 and 7 below are kept only by `readings`. The alternative is a line in the listing for each place of damage, which `pack` would refuse.
 
 ## Rules that must always hold
-1. Raw counts agree exactly with the old unpacker.
+1. Raw counts agree exactly with the old unpacker, in damaged files too.
 2. Repacking a healthy file restores its bytes.
 3. A clipped or unsettled sample never counts as a measured peak.
 4. After damage, a channel has no values until its range is stated again.
 5. A value uses the range and zero correction that were last stated for its own channel.
 6. No measured sample is below its channel's minimum or above its maximum.
 7. A damaged file is never passed off as healthy.
+8. The old command calls a file damaged exactly when `readings` does.
+9. Unpacking and packing with the old command restores a healthy file's bytes, and never turns a damaged file into a healthy one.
+10. When `arltool pack` refuses a listing, what it has written is never a healthy file.
+11. The two unpackers stay separate, so that each checks the other.
 
 ## Other rules
 - A marker that repeats the range in force sets the zero correction, and neither starts nor ends settling.
@@ -28,3 +31,7 @@ SPEC.md is a brief, so these were decided here.
 - The first sound block says which recording a file holds. A block is skipped as damage if it has another run number, channel count or settling time, if its number isn't above the last accepted one's, or if it comes after the recording's last block.
 - Frames keep their original numbers after damage. An empty file is damaged, since it has no last block.
 - `arltool pack` refuses a line that doesn't have exactly one sample for each channel, with spaces between them. It skips blank lines.
+- `arltool unpack` lists every sound block in the file's order, even one that `readings` skips. The heading is the first block's, and is the first line.
+- It writes `damage` ahead of each block that doesn't carry straight on. The first carries on if it's at byte 0 and has the number 0. A later one does if it starts where the one listed before it ended, that one was full, its number is one higher, and its run number, channels and settling time are the same. No number is one higher than the highest.
+- It writes `damage` at the end too, unless the last block listed is short and ends at the file's last byte. A file with no sound block lists just that line.
+- `arltool pack` looks for a `damage` line before anything else, so it gives that reason even if the listing has other faults, and writes nothing. Spaces around the word make no difference.

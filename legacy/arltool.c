@@ -6,6 +6,9 @@
  *     run 7 channels 2 settling 2
  *     [2V,3]120 [20mV,0]-5
  *     121 -4
+ *
+ * A damaged file's listing also has a line `damage` wherever its blocks don't carry straight on,
+ * and can't be packed.
  */
 #include <ctype.h>
 #include <errno.h>
@@ -17,8 +20,10 @@
 
 static const char *const range_names[ARL_RANGES] = {"20mV", "200mV", "2V", "20V", "200V"};
 
+static void complain(const char *message) { fprintf(stderr, "arltool: %s\n", message); }
+
 static void die(const char *message) {
-  fprintf(stderr, "arltool: %s\n", message);
+  complain(message);
   exit(1);
 }
 
@@ -41,9 +46,13 @@ static void skip_spaces(char **text) { *text += strspn(*text, " \t\r"); }
 
 static void skip_blank_lines(char **text) { *text += strspn(*text, " \t\r\n"); }
 
-static void end_line(char **text, const char *end) {
+static int is_line_over(char **text, const char *end) {
   skip_spaces(text);
-  if (*text < end && **text != '\n') die("expected the end of the line");
+  return *text == end || **text == '\n';
+}
+
+static void end_line(char **text, const char *end) {
+  if (!is_line_over(text, end)) die("expected the end of the line");
   skip_blank_lines(text);
 }
 
@@ -82,6 +91,10 @@ static struct arl_sample read_sample(char **text) {
   return sample;
 }
 
+static int is_full(const struct arl_block *block) {
+  return block->sample_count == (size_t)block->channels * ARL_BLOCK_FRAMES;
+}
+
 static void write_block(struct arl_block *block) {
   uint8_t bytes[ARL_MAX_BLOCK_BYTES];
   size_t size = arl_pack(block, bytes);
@@ -91,7 +104,20 @@ static void write_block(struct arl_block *block) {
   block->sample_count = 0;
 }
 
+static int has_damage_line(char *text, const char *end) {
+  /* A good listing has no `d` at all, which is much quicker to see than going through its lines. */
+  if (!memchr(text, 'd', (size_t)(end - text))) return 0;
+
+  for (;; text++) {
+    if (accept(&text, "damage") && is_line_over(&text, end)) return 1;
+    text = memchr(text, '\n', (size_t)(end - text));
+    if (!text) return 0;
+  }
+}
+
 static void pack(char *text, const char *end) {
+  if (has_damage_line(text, end)) die("the listing is of a damaged file");
+
   struct arl_block block = {0};
   skip_blank_lines(&text);
   block.run = (uint16_t)read_number(&text, "run", 0, UINT16_MAX);
@@ -104,22 +130,49 @@ static void pack(char *text, const char *end) {
       block.samples[block.sample_count++] = read_sample(&text);
     }
     end_line(&text, end);
-    if (block.sample_count == (size_t)block.channels * ARL_BLOCK_FRAMES) write_block(&block);
+    if (is_full(&block)) write_block(&block);
   }
+
+  /* No file is healthy without its short last block, so every refusal has to come before this. */
   write_block(&block);
 }
 
-static void unpack(const uint8_t *file, size_t size) {
-  struct arl_block block;
-  size_t offset = 0;
-  for (int is_first = 1; arl_unpack(file, size, &offset, &block) > 0; is_first = 0) {
-    if (is_first) printf("run %d channels %d settling %d\n", block.run, block.channels, block.settling);
-    for (size_t i = 0; i < block.sample_count; i++) {
-      const struct arl_sample *sample = &block.samples[i];
-      if (sample->range != ARL_NO_MARKER) printf("[%s,%d]", range_names[sample->range], sample->zero);
-      printf("%d%c", sample->count, (i + 1) % block.channels == 0 ? '\n' : ' ');
-    }
+static void list_frames(const struct arl_block *block) {
+  for (size_t i = 0; i < block->sample_count; i++) {
+    const struct arl_sample *sample = &block->samples[i];
+    if (sample->range != ARL_NO_MARKER) printf("[%s,%d]", range_names[sample->range], sample->zero);
+    printf("%d%c", sample->count, (i + 1) % block->channels == 0 ? '\n' : ' ');
   }
+}
+
+/* Whether `block` is the one after `last` in a recording. A block's number doesn't wrap around. */
+static int comes_next(const struct arl_block *last, const struct arl_block *block) {
+  return is_full(last) && block->number == (uint64_t)last->number + 1 && block->run == last->run &&
+         block->channels == last->channels && block->settling == last->settling;
+}
+
+/* Lists every sound block, and returns whether the file is damaged. */
+static int unpack(const uint8_t *file, size_t size) {
+  struct arl_block block, last = {0};
+  size_t offset = 0, last_end = 0, block_size;
+  int is_first = 1, is_damaged = 0;
+  for (; (block_size = arl_unpack(file, size, &offset, &block)) > 0; is_first = 0) {
+    if (is_first) printf("run %d channels %d settling %d\n", block.run, block.channels, block.settling);
+    int is_in_order = is_first ? block.number == 0 : comes_next(&last, &block);
+    if (!is_in_order || offset - block_size != last_end) {
+      puts("damage");
+      is_damaged = 1;
+    }
+    list_frames(&block);
+    last = block;
+    last_end = offset;
+  }
+
+  if (is_first || is_full(&last) || last_end != size) {
+    puts("damage");
+    is_damaged = 1;
+  }
+  return is_damaged;
 }
 
 int main(int argc, char **argv) {
@@ -130,8 +183,11 @@ int main(int argc, char **argv) {
   size_t size;
   char *input = read_input(&size);
   if (is_pack) pack(input, input + size);
-  if (is_unpack) unpack((const uint8_t *)input, size);
+  int is_damaged = is_unpack && unpack((const uint8_t *)input, size);
   free(input);
-  if (fflush(stdout) != 0 || ferror(stdout)) die("can't write the output");
-  return 0;
+
+  int is_output_lost = fflush(stdout) != 0 || ferror(stdout);
+  if (is_damaged) complain("the file is damaged");
+  if (is_output_lost) complain("can't write the output");
+  return is_damaged || is_output_lost;
 }

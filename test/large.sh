@@ -21,6 +21,7 @@ awk 'BEGIN {
 test "$(grep -c ' -5.000000 20V 1500 4.990000 20V 1499 249000 250 0 750 0$' table)" = 16
 
 "$PROGRAM" repack large.arl | cmp - large.arl
+./arltool unpack < large.arl | ./arltool pack | cmp - large.arl
 
 # Zero some of the middle, and compare every count that's left with the old command's.
 dd if=/dev/zero of=large.arl bs=1000 seek=3000 count=5 conv=notrunc 2> /dev/null
@@ -28,7 +29,11 @@ code=0
 "$PROGRAM" samples large.arl > samples.csv 2> err || code=$?
 test "$code" = 1
 test "$(grep -c 'damage at byte' err)" = 1
-./arltool unpack < large.arl | tail -n +2 | tr ' ' '\n' | cut -d ']' -f 2 > old_counts
+code=0
+./arltool unpack < large.arl > listing 2> err || code=$?
+test "$code" = 1
+test "$(grep -cx damage listing)" = 1
+tail -n +2 listing | grep -vx damage | tr ' ' '\n' | cut -d ']' -f 2 > old_counts
 tail -n +2 samples.csv | cut -d , -f 3 | cmp - old_counts
 
 # Work out each row's place, status and volts. After the gap, there's no range until the next switch.

@@ -20,8 +20,19 @@ printf '\nrun 7 channels 1 settling 2\r\n\t[2V,-3] 291 \r\n\r\n-2047' | ./arltoo
 { echo 'run 1 channels 1 settling 0'; seq -2047 2047; } > ramp.txt
 ./arltool pack < ramp.txt > ramp.arl
 ./arltool unpack < ramp.arl | cmp - ramp.txt
-sed 2,65d ramp.txt > rest.txt
-tail -c +6 ramp.arl | ./arltool unpack | cmp - rest.txt
+sed '2,64d; 65s/.*/damage/' ramp.txt > rest.txt
+code=0
+tail -c +6 ramp.arl | ./arltool unpack > out 2> err || code=$?
+test "$code" = 1
+cmp out rest.txt
+
+# A full disk doesn't hide the damage.
+if [ -e /dev/full ]; then
+  code=0
+  tail -c +6 ramp.arl | ./arltool unpack > /dev/full 2> err || code=$?
+  test "$code" = 1
+  printf 'arltool: %s\n' 'the file is damaged' "can't write the output" | cmp - err
+fi
 
 for frame in '1' '1 2048' '1 -2048' '[3V,0]1 1' '[2V,2048]1 1' '[2V,0 1 1' '1 x'; do
   if printf 'run 1 channels 2 settling 0\n%s\n' "$frame" | ./arltool pack > out 2> err; then
