@@ -1,13 +1,7 @@
 # Notes
 
 ## Open questions
-SPEC.md is a brief, so these were decided here.
-
-- **What is the logger's format?** None was given, so FORMAT.md defines one. Files from a real logger would need the old codec and the new unpacker changed to match.
-- **How soon after a switch is too soon?** Each file says how many samples its logger takes to settle. The count starts with the sample that follows the marker.
-- **Is the first marker after damage a switch?** The range before it is unknown, and a switch may have been lost, so it's treated as one. So is a channel's first marker in the file. That can leave out a few good samples, but never lets in an unsettled one.
-- **Should one misplaced block cost the rest of a recording?** Blocks are judged in the file's order. So one block of another run at the front makes the table that run's, and a late block that comes early has all those below its number skipped. Both are reported as damage. The alternative is to keep the longest series of blocks that fit together.
-- **Is a channel with no first marker damage?** FORMAT.md says that the logger always writes one. Here its samples have no range, and the file can still be healthy. The alternative is to exit with 1, and refuse to repack it.
+None.
 
 ## Rules that must always hold
 1. Raw counts agree exactly with the old unpacker, in damaged files too.
@@ -23,12 +17,16 @@ SPEC.md is a brief, so these were decided here.
 11. The two unpackers stay separate, so that each checks the other.
 
 ## Other rules
+- FORMAT.md is the logger's format.
+- Each file gives its settling time, in samples. The count starts with the sample that follows the marker.
+- A channel's first marker, in the file or after damage, is a switch.
+- A channel with no first marker isn't damage. Its samples have no range until it gets one.
 - A marker that repeats the range in force sets the zero correction, and neither starts nor ends settling.
 - A sample is clipped by its raw count, before the zero correction. Clipped samples count toward settling.
 - Each sample has one status: no range if that applies, or else clipped, or else unsettled, or else measured. `samples` gives volts only for a measured one.
 - Of equal peaks, the earliest is shown. A channel with nothing measured shows `-`.
 - Any skipped byte is damage, and makes every channel forget its range, even if no frame was lost.
-- The first sound block says which recording a file holds. A block is skipped as damage if it has another run number, channel count or settling time, if its number isn't above the last accepted one's, or if it comes after the recording's last block.
+- Blocks are judged in the file's order, even where one misplaced block costs the rest. The first sound block says which recording a file holds. A block is skipped as damage if it has another run number, channel count or settling time, if its number isn't above the last accepted one's, or if it comes after the recording's last block.
 - Frames keep their original numbers after damage. An empty file is damaged, since it has no last block.
 - `arltool pack` refuses a line that doesn't have exactly one sample for each channel, with spaces between them. It skips blank lines.
 - `arltool unpack` lists every sound block in the file's order, even one that `readings` skips. The heading is the first block's, and is the first line.

@@ -1,6 +1,6 @@
 // These tests run the real main on a simulated machine.
 import server/scenarios { CommandResult, run_command, write_file }
-import ./blocks { Sample, Setup }
+import ./blocks { Block, Sample, Setup }
 import ./channel { Reading, Value }
 import ./model { Case, Fate, eventful, every_fate, recording }
 import ./old_codec { OldCodec }
@@ -167,6 +167,108 @@ test "if a block repacks differently, nothing is printed" with scenarios {
   stderr = "readings: the old packer doesn't restore the block at byte 0\n"
   expect run_on(file, each("peaks in", "samples in", "repack in"))
     == CommandResult { exit_code: 4, stderr }
+}
+
+// The next four tests are the owner's cases, whose files all begin with a stray byte.
+fn owners_file(blocks: [Block]) -> List<u8> { concat([[0xc2], packed(blocks)]) }
+
+fn owners_block(run: u16, number: u32, take samples: List<Sample>) -> Block {
+  Block { setup: Setup { run, channels: 1, settling: 0 }, number, samples }
+}
+
+// A full block, with one sample before its first marker and then 63 of 5 V.
+fn five_volts() -> List<Sample> {
+  var samples = List.filled(64, plain(50))
+  samples[1] = marked(:volts_200, 0, 50)
+  samples
+}
+
+fn expect_damaged(file: [u8], arguments: Str, stdout: Str) {
+  outcome = run_on(file, arguments)
+  expect outcome.exit_code == 1 and outcome.stderr.contains("damage")
+  expect outcome.stdout == stdout
+}
+
+test "samples after a lost switch have no range, and aren't repacked" with scenarios {
+  file = owners_file([
+    owners_block(292, 0, five_volts()),
+    owners_block(292, 2, [plain(1904), plain(1904)]),
+  ])
+
+  stdout = """
+    channel     min V  range  frame     max V  range  frame  measured  clipped low  clipped high  unsettled  no range
+          1  5.000000   200V      1  5.000000   200V      1        63            0             0          0         3
+
+    66 frames read. The file is damaged in 2 places.
+
+    """
+
+  expect_damaged(file, "peaks in", stdout)
+  refusal = run_on(file, "repack in")
+  expect refusal.exit_code == 1 and refusal.stdout == "" and refusal.stderr.contains("repacked")
+}
+
+test "one block of another run at the front costs the whole recording" with scenarios {
+  file = owners_file([
+    owners_block(31, 0, five_volts()),
+    owners_block(30, 0, [plain(16), marked(:volts_2, 0, 32), plain(48)]),
+  ])
+
+  stdout = """
+    channel     min V  range  frame     max V  range  frame  measured  clipped low  clipped high  unsettled  no range
+          1  5.000000   200V      1  5.000000   200V      1        63            0             0          0         1
+
+    64 frames read. The file is damaged in 2 places.
+
+    """
+
+  expect_damaged(file, "peaks in", stdout)
+}
+
+test "a block that comes early costs those below its number" with scenarios {
+  var overtaken = List.filled(64, plain(16))
+  overtaken[0] = plain(20)
+  overtaken[1] = marked(:volts_200, 0, 1904)
+  file = owners_file([
+    owners_block(30_000, 1, five_volts()),
+    owners_block(30_000, 0, overtaken),
+    owners_block(30_000, 2, [plain(51)]),
+  ])
+
+  stdout = """
+    channel     min V  range  frame     max V  range  frame  measured  clipped low  clipped high  unsettled  no range
+          1  5.000000   200V     65  5.000000   200V     65        63            0             0          0         2
+
+    65 frames read. The file is damaged in 2 places.
+
+    """
+
+  expect_damaged(file, "peaks in", stdout)
+}
+
+test "a channel has no range until its first marker, which isn't damage" with scenarios {
+  original = blocks_of(Setup { run: 6, channels: 2, settling: 0 }, [
+    plain(5),
+    plain(7),
+    plain(5),
+    marked(:volts_2, 0, 7),
+    plain(6),
+    plain(3),
+  ])
+
+  stdout = """
+    frame,channel,count,status,volts,range
+    0,1,5,no range,,
+    0,2,7,no range,,
+    1,1,5,no range,,
+    1,2,7,measured,0.007000,2V
+    2,1,6,no range,,
+    2,2,3,measured,0.003000,2V
+
+    """
+
+  expect_damaged(owners_file(original), "samples in", stdout)
+  expect run_on(packed(original), "samples in") == CommandResult { stdout }
 }
 
 // What follows writes out the model's answers, without any of the program's own formatting.

@@ -41,6 +41,14 @@ tail -c +2 long.arl | "$PROGRAM" samples - 2> err | head -n 2 > out
 expect_text out '64,1,1,measured,0.001000,2V'
 expect_text err 'damage at byte 0: 399 bytes skipped, frames 0 to 63 lost'
 
+# A block of another run at the front costs the recording, until it's read as README.md shows.
+{ echo 'run 8 channels 1 settling 0'; echo '[2V,0]1'; yes 1 | head -n 63; } | ./arltool pack > other.arl
+{ head -c 117 other.arl; cat bench.arl; } > mixed.arl
+expect_exit 1 "$PROGRAM" peaks mixed.arl
+expect_text err "damage at byte 117: $(($(wc -c < bench.arl))) bytes skipped, any frames from 64 on lost"
+tail -c +118 mixed.arl | expect_exit 0 "$PROGRAM" peaks -
+"$PROGRAM" peaks bench.arl | cmp - out
+
 expect_exit 2 "$PROGRAM" peaks missing
 expect_text err 'no such file or folder'
 
