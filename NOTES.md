@@ -15,6 +15,8 @@ None.
 9. Unpacking and packing with the old command restores a healthy file's bytes, and never turns a damaged file into a healthy one.
 10. When `arltool pack` refuses a listing, what it has written is never a healthy file.
 11. The two unpackers stay separate, so that each checks the other.
+12. A limit passes only if its window has a measurement, and every frame there is measured within the limits or in an allowed spell.
+13. A limit fails exactly when a settled sample with a known range shows the signal beyond it.
 
 ## Other rules
 - FORMAT.md is the logger's format.
@@ -28,6 +30,10 @@ None.
 - Any skipped byte is damage, and makes every channel forget its range, even if no frame was lost.
 - Blocks are judged in the file's order, even where one misplaced block costs the rest. The first sound block says which recording a file holds. A block is skipped as damage if it has another run number, channel count or settling time, if its number isn't above the last accepted one's, or if it comes after the recording's last block.
 - Frames keep their original numbers after damage. An empty file is damaged, since it has no last block.
+- A settled sample that's clipped high can only fail HIGH, and one that's clipped low only LOW. Either is part of a spell, whether or not it fails.
+- A missing frame or a sample with no range ends a spell. Skipped bytes alone don't, if no frame was lost and the next sample states its range.
+- The recording's last frame, for `end`, follows from its last block's number and size. If that block is empty and the one before it was lost, the last frame is a missing one.
+- In a limits file, a comment may hold any bytes, but can't follow a limit on its line. The last line needs no LF. A byte-order mark makes line 1 malformed. LIMITS can't be `-`.
 - `arltool pack` refuses a line that doesn't have exactly one sample for each channel, with spaces between them. It skips blank lines.
 - `arltool unpack` lists every sound block in the file's order, even one that `readings` skips. The heading is the first block's, and is the first line.
 - It writes `damage` ahead of each block that doesn't carry straight on. The first carries on if it's at byte 0 and has the number 0. A later one does if it starts where the one listed before it ended, that one was full, its number is one higher, and its run number, channels and settling time are the same. No number is one higher than the highest.
