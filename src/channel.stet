@@ -3,7 +3,14 @@ import ./blocks { Marker, Range, Sample, full_scale }
 
 pub data Value { microvolts: Int, range: Range }
 
-pub type Reading = measured(Value) | clipped_low | clipped_high | unsettled | no_range
+// A clipped sample's bound is how far the signal is known to have gone. It has none if it came
+// before the settling time was up.
+pub type Reading =
+  | measured(Value)
+  | clipped_low(bound: Value?)
+  | clipped_high(bound: Value?)
+  | unsettled
+  | no_range
 
 // What can happen to a channel. The claims below are about the whole history of these.
 pub type Event = sample(Sample) | damage
@@ -40,11 +47,16 @@ pub spec fn samples_on_range(history: [Event]) -> Int {
 pub spec fn latest_reading(history: [Event], settling: u8) -> Reading {
   some(:sample(sample)) = history.last() else return :no_range
   marker = marker_in_force(history) else return :no_range
-  if sample.count == -2047 { return :clipped_low }
-  if sample.count == 2047 { return :clipped_high }
-  if samples_on_range(history) <= settling { return :unsettled }
   microvolts = (sample.count - marker.zero) * marker.range.microvolts_per_count
-  :measured(Value { microvolts, range: marker.range })
+  value = Value { microvolts, range: marker.range }
+  match (sample.count, samples_on_range(history) > settling) {
+    (-2047, true) => :clipped_low(value)
+    (-2047, false) => :clipped_low(none)
+    (2047, true) => :clipped_high(value)
+    (2047, false) => :clipped_high(none)
+    (_, true) => :measured(value)
+    (_, false) => :unsettled
+  }
 }
 
 pub fn Channel.new(settling: u8) -> Channel {
@@ -68,12 +80,16 @@ pub fn Channel.read(edit self, sample: Sample) -> Reading {
 
   // A sample is measured exactly when it has a range, is inside the limits, and has settled.
   claim (result is :no_range) == (marker_in_force(@history) is none)
-  claim (result is :clipped_low) == (result is not :no_range and sample.count == -2047)
-  claim (result is :clipped_high) == (result is not :no_range and sample.count == 2047)
+  claim (result is :clipped_low(_)) == (result is not :no_range and sample.count == -2047)
+  claim (result is :clipped_high(_)) == (result is not :no_range and sample.count == 2047)
   claim (result is :measured(_))
     == (samples_on_range(@history) > @settling and -2047 < sample.count < 2047)
 
-  claim if result is :measured(value) {
+  claim if result is :clipped_low(bound) | :clipped_high(bound) {
+    (bound is not none) == (samples_on_range(@history) > @settling)
+  }
+
+  claim if result is :measured(value) | :clipped_low(some(value)) | :clipped_high(some(value)) {
     marker_in_force(@history) is some(marker)
       and value.range == marker.range
       and value.microvolts == (sample.count - marker.zero) * marker.range.microvolts_per_count
@@ -89,12 +105,12 @@ pub fn Channel.read(edit self, sample: Sample) -> Reading {
   is_settled = @unsettled_left == 0
   if not is_settled { @unsettled_left -= 1 }
 
-  if sample.count == -full_scale { return :clipped_low }
-  if sample.count == full_scale { return :clipped_high }
-  if not is_settled { return :unsettled }
-
   counts = Int(sample.count) - marker.zero
-  :measured(Value { microvolts: counts * marker.range.microvolts_per_count, range: marker.range })
+  value = Value { microvolts: counts * marker.range.microvolts_per_count, range: marker.range }
+  bound: Value? = if is_settled { value } else { none }
+  if sample.count == -full_scale { return :clipped_low(bound) }
+  if sample.count == full_scale { return :clipped_high(bound) }
+  if is_settled { :measured(value) } else { :unsettled }
 }
 
 // The harm that a wrong range would do: a value is never worked out from a marker that's older than

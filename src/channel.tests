@@ -11,6 +11,8 @@ fn readings(settling: u8, samples: [Sample]) -> List<Reading> {
 
 fn measured(microvolts: Int, range: Range) -> Reading { :measured(Value { microvolts, range }) }
 
+fn on_2v(microvolts: Int) -> Value { Value { microvolts, range: :volts_2 } }
+
 test "each range has its own step, after the zero correction" {
   expect readings(0, Range.all.map(range => marked(range, -3, 120))) == [
     measured(1_230, :millivolts_20),
@@ -24,8 +26,12 @@ test "each range has its own step, after the zero correction" {
 }
 
 test "clipping depends on the raw count, and not on the corrected one" {
-  expect readings(0, [marked(:volts_2, 50, 2047), plain(-2047), plain(-1997), plain(2046)])
-    == [:clipped_high, :clipped_low, measured(-2_047_000, :volts_2), measured(1_996_000, :volts_2)]
+  expect readings(0, [marked(:volts_2, 50, 2047), plain(-2047), plain(-1997), plain(2046)]) == [
+    :clipped_high(on_2v(1_997_000)),
+    :clipped_low(on_2v(-2_097_000)),
+    measured(-2_047_000, :volts_2),
+    measured(1_996_000, :volts_2),
+  ]
 }
 
 test "a switch while settling starts the count again" {
@@ -35,7 +41,12 @@ test "a switch while settling starts the count again" {
 
 test "a clipped sample counts toward settling" {
   expect readings(2, [marked(:volts_2, 0, 2047), plain(1), plain(1)])
-    == [:clipped_high, :unsettled, measured(1_000, :volts_2)]
+    == [:clipped_high(none), :unsettled, measured(1_000, :volts_2)]
+}
+
+test "a clipped sample has a bound only once it has had its settling time" {
+  expect readings(2, [marked(:volts_2, 0, 2047), plain(-2047), plain(-2047)])
+    == [:clipped_high(none), :clipped_low(none), :clipped_low(on_2v(-2_047_000))]
 }
 
 test "a marker for the same range changes the zero, and neither starts nor ends settling" {

@@ -285,8 +285,8 @@ fn expected_csv(rows: [Row]) -> Text {
     csv.add("{row.frame},{row.channel},{row.count},")
     csv.add(match row.reading {
       :measured(value) => "measured,{volts_and_range(value).join(",")}\n"
-      :clipped_low => "clipped low,,\n"
-      :clipped_high => "clipped high,,\n"
+      :clipped_low(_) => "clipped low,,\n"
+      :clipped_high(_) => "clipped high,,\n"
       :unsettled => "unsettled,,\n"
       :no_range => "no range,,\n"
     })
@@ -310,10 +310,7 @@ fn expected_table(expected: Case) -> List<Text> {
     rows = expected.rows_of(channel)
     var line = "{channel} {expected_peak(model.minimum_of(rows))}"
     line.add(" {expected_peak(model.maximum_of(rows))} {model.measured_in(rows).size}")
-    for status in [Reading.clipped_low, :clipped_high, :unsettled, :no_range] {
-      line.add(" {rows.count(row => row.reading == status)}")
-    }
-
+    for count in model.unmeasured_in(rows) { line.add(" {count}") }
     lines.push(line)
   }
 

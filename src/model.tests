@@ -49,17 +49,17 @@ fn damaged(block: Block, fate: Fate) -> List<u8> {
 fn model_reading(samples: [Sample], settling: u8) -> Reading {
   marker = samples.filter_map(sample => sample.marker).last() else return :no_range
   count = Int(samples[samples.size - 1].count)
-  if count == 2047 { return :clipped_high }
-  if count == -2047 { return :clipped_low }
-
+  step = 10.pow(Int(marker.range) + 1)
+  var settled: Value? = Value { microvolts: (count - marker.zero) * step, range: marker.range }
   for at in max(samples.size - settling, 0)..samples.size {
     stated = samples[at].marker else continue
     before = samples[..at].filter_map(sample => sample.marker).last()
-    if before?.range != stated.range { return :unsettled }
+    if before?.range != stated.range { settled = none }
   }
 
-  step = 10.pow(Int(marker.range) + 1)
-  :measured(Value { microvolts: (count - marker.zero) * step, range: marker.range })
+  if count == 2047 { return :clipped_high(settled) }
+  if count == -2047 { return :clipped_low(settled) }
+  if settled is some(value) { :measured(value) } else { :unsettled }
 }
 
 fn model_rows(original: [Block], fates: [Fate]) -> List<Row> {
@@ -145,6 +145,16 @@ pub fn measured_in(rows: [Row]) -> List<Peak> {
   rows.filter_map(row => {
     if row.reading is :measured(value) { Peak { value, frame: row.frame } } else { none }
   })
+}
+
+// How many rows are clipped low, are clipped high, are unsettled and have no range.
+pub fn unmeasured_in(rows: [Row]) -> [Int; 4] {
+  [
+    rows.count(row => row.reading is :clipped_low(_)),
+    rows.count(row => row.reading is :clipped_high(_)),
+    rows.count(row => row.reading is :unsettled),
+    rows.count(row => row.reading is :no_range),
+  ]
 }
 
 pub fn minimum_of(rows: [Row]) -> Peak? {

@@ -33,8 +33,8 @@ pub type Peaks {
   claim if @maximum is some(high) { is_first_of_its_value(high, @added) }
 
   claim @measured == @added.count(entry => entry.1 is :measured(_))
-  claim @clipped_low == @added.count(entry => entry.1 is :clipped_low)
-  claim @clipped_high == @added.count(entry => entry.1 is :clipped_high)
+  claim @clipped_low == @added.count(entry => entry.1 is :clipped_low(_))
+  claim @clipped_high == @added.count(entry => entry.1 is :clipped_high(_))
   claim @unsettled == @added.count(entry => entry.1 is :unsettled)
   claim @no_range == @added.count(entry => entry.1 is :no_range)
 
@@ -68,8 +68,8 @@ pub fn Peaks.add(edit self, frame: Size, reading: Reading) {
         @maximum = Peak { value, frame }
       }
     }
-    :clipped_low => @clipped_low += 1
-    :clipped_high => @clipped_high += 1
+    :clipped_low(_) => @clipped_low += 1
+    :clipped_high(_) => @clipped_high += 1
     :unsettled => @unsettled += 1
     :no_range => @no_range += 1
   }

@@ -8,13 +8,14 @@ const low = Value { microvolts: -20_000, range: :millivolts_200 }
 const high = Value { microvolts: -10_000, range: :volts_20 }
 
 test "a channel with nothing measured has no peaks" {
-  peaks = peaks_of([:clipped_low, :clipped_high, :clipped_high, :unsettled, :no_range])
+  peaks =
+    peaks_of([:clipped_low(low), :clipped_high(high), :clipped_high(none), :unsettled, :no_range])
   expect peaks.minimum is none and peaks.maximum is none and peaks.measured == 0
   expect (peaks.clipped_low, peaks.clipped_high, peaks.unsettled, peaks.no_range) == (1, 2, 1, 1)
 }
 
 test "one measured reading is both peaks" {
-  peaks = peaks_of([:unsettled, :measured(low), :clipped_high])
+  peaks = peaks_of([:unsettled, :measured(low), :clipped_high(high)])
   expect peaks.minimum == Peak { value: low, frame: 1 } and peaks.maximum == peaks.minimum
 }
 

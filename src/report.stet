@@ -56,8 +56,8 @@ pub fn sample_line(row: Row) -> Text {
 
   outcome: Text = match row.reading {
     :measured(value) => "measured,{volts(value)},{value.range.label}"
-    :clipped_low => "clipped low,,"
-    :clipped_high => "clipped high,,"
+    :clipped_low(_) => "clipped low,,"
+    :clipped_high(_) => "clipped high,,"
     :unsettled => "unsettled,,"
     :no_range => "no range,,"
   }

@@ -6,10 +6,8 @@ fn expect_peaks(peaks: Peaks, rows: [Row]) {
   expect peaks.minimum == model.minimum_of(rows)
   expect peaks.maximum == model.maximum_of(rows)
   expect peaks.measured == model.measured_in(rows).size
-  expect peaks.clipped_low == rows.count(row => row.reading == :clipped_low)
-  expect peaks.clipped_high == rows.count(row => row.reading == :clipped_high)
-  expect peaks.unsettled == rows.count(row => row.reading == :unsettled)
-  expect peaks.no_range == rows.count(row => row.reading == :no_range)
+  expect [peaks.clipped_low, peaks.clipped_high, peaks.unsettled, peaks.no_range]
+    == model.unmeasured_in(rows)
 }
 
 fn expect_survey(expected: Case) {
@@ -37,8 +35,7 @@ test "a survey matches a plain model, whatever happens to the blocks" (
 test "every number of channels matches the model, with every status on each channel" {
   expected = Case.of(eventful(u8(each(1..=16))), every_fate)
   for channel in 1..=expected.channels {
-    readings = expected.rows_of(channel).map(row => row.reading)
-    expect [Reading.clipped_low, :clipped_high, :unsettled, :no_range].all(it => readings.has(it))
+    expect model.unmeasured_in(expected.rows_of(channel)).all(count => count > 0)
   }
 
   expect_survey(expected)
