@@ -1,0 +1,100 @@
+// Reads a limits file, which has a line for each limit: NAME CHANNEL LOW HIGH FIRST LAST BLIND.
+import ./blocks { max_channels }
+
+pub type ChannelNumber = Int where 1 <= it <= max_channels
+
+// Where a window stops: at a frame, which is inside it, or with the recording.
+pub type Last = frame(Size) | end
+
+// `low` and `high` are in microvolts. `blind` is the longest spell that's allowed, in frames.
+pub data Limit {
+  name: Text,
+  channel: ChannelNumber,
+  low: Int,
+  high: Int,
+  first: Size,
+  last: Last,
+  blind: Size,
+}
+
+pub table Problem  | message: Str {
+  field_count      | "expected NAME CHANNEL LOW HIGH FIRST LAST BLIND"
+  bad_name         | "NAME may only have ASCII letters, digits, - and _"
+  bad_channel      | "CHANNEL has to be from 1 to 16"
+  bad_volts        | "LOW and HIGH need 1 to 4 digits, and 1 to 6 more after any point"
+  bad_number       | "CHANNEL, FIRST, LAST and BLIND need 1 to 12 digits, though LAST may be end"
+  low_above_high   | "LOW is above HIGH"
+  first_above_last | "FIRST is above LAST"
+}
+
+pub type Refusal = bad_line(number: Int, problem: Problem) | no_limits
+
+Refusal is Shown {
+  fn text(self) -> Text {
+    match self {
+      :bad_line(number, problem) => "line {number} of the limits file: {problem.message}"
+      :no_limits => "the limits file has no limits"
+    }
+  }
+}
+
+// This takes bytes, so that a comment can be in any encoding.
+pub fn parse(text: [u8]) -> List<Limit> {
+  // With no limits, any recording would seem to pass.
+  claim if succeeds { not result.is_empty() }
+
+  var limits = List<Limit>()
+  for index, line in text.split('\n').list() {
+    fields = fields_of(line.strip_suffix("\r") else line)
+    if fields.is_empty() or fields[0].starts_with("#") { continue }
+    limit = parse_limit(fields) catch problem { fail Refusal.bad_line(index + 1, problem) }
+    limits.push(limit)
+  }
+
+  if limits.is_empty() { fail Refusal.no_limits }
+  limits
+}
+
+fn fields_of(line: [u8]) -> List<[u8]> {
+  line.split_where(byte => byte is ' ' | '\t').filter(field => not field.is_empty())
+}
+
+fn parse_limit(fields: [[u8]]) -> Limit {
+  [name, channel, low, high, first, last, blind] = fields else fail Problem.field_count
+  limit = Limit {
+    name: parse_name(name),
+    channel: ChannelNumber.of(parse_number(channel)) else fail Problem.bad_channel,
+    low: parse_microvolts(low) else fail Problem.bad_volts,
+    high: parse_microvolts(high) else fail Problem.bad_volts,
+    first: parse_number(first),
+    last: if last == "end" { :end } else { :frame(parse_number(last)) },
+    blind: parse_number(blind),
+  }
+
+  if limit.low > limit.high { fail Problem.low_above_high }
+  if limit.last is :frame(frame) and limit.first > frame { fail Problem.first_above_last }
+  limit
+}
+
+fn parse_name(field: [u8]) -> Text {
+  name = field.utf8() else fail Problem.bad_name
+  if not field.all(byte => byte is 'a'..='z' | 'A'..='Z' | '0'..='9' | '-' | '_') {
+    fail Problem.bad_name
+  }
+
+  name
+}
+
+fn parse_number(field: [u8]) -> Size {
+  if field.size > 12 { fail Problem.bad_number }
+  number = field.parse_digits(10) else fail Problem.bad_number
+  Size.of(number) else panic("twelve digits fit in a Size")
+}
+
+fn parse_microvolts(field: [u8]) -> Int? {
+  (whole, after_point) = (field.strip_prefix("-") else field).cut('.')
+  fraction = after_point else "0".bytes
+  if not (1 <= whole.size <= 4 and 1 <= fraction.size <= 6) { return none }
+  microvolts = try concat([whole, fraction, "000000".bytes[fraction.size..]]).parse_digits(10)
+  if field.starts_with("-") { -microvolts } else { microvolts }
+}
