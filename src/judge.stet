@@ -1,0 +1,111 @@
+// Judges one limit from its channel's readings. Missing frames show as a jump in the frame number,
+// so they take no time, however many there are.
+import ./channel { Reading }
+import ./limits { Limit }
+import ./peaks { Peaks }
+
+pub table Verdict | label: Str {
+  passed          | "pass"
+  failed          | "fail"
+  unknown         | "unknown"
+}
+
+pub table Reason | label: Str     | verdict: Verdict {
+  above          | "above"        | :failed
+  below          | "below"        | :failed
+  clipped_high   | "clipped high" | :failed
+  clipped_low    | "clipped low"  | :failed
+  missing        | "missing"      | :unknown
+  no_range       | "no range"     | :unknown
+  blind          | "blind"        | :unknown
+}
+
+// Why a limit doesn't pass, and the frame that shows it.
+pub data Finding { reason: Reason, frame: Int }
+
+// The fields only cover readings inside the window.
+pub type Judge {
+  pub readonly limit: Limit,
+  pub readonly peaks: Peaks = Peaks.new(),
+  pub readonly longest_spell: Int = 0,
+
+  // The frames in `spell_start..next_frame` are the spell that's under way, if there are any.
+  spell_start: Int,
+  next_frame: Int,
+
+  // The earliest reason to fail, and the earliest to be unknown.
+  breach: Finding? = none,
+  doubt: Finding? = none,
+}
+
+pub fn Judge.new(limit: Limit) -> Judge {
+  Judge { limit, spell_start: limit.first, next_frame: limit.first }
+}
+
+// Readings have to be added in the order of their frames.
+pub fn Judge.add(edit self, frame: Size, reading: Reading) {
+  if frame < @limit.first or (@limit.last is :frame(last) and frame > last) { return }
+
+  @peaks.add(frame, reading)
+  if @breach is none and breach_of(@limit, reading) is some(reason) {
+    @breach = Finding { reason, frame }
+  }
+
+  if frame > @next_frame {
+    @doubt = @doubt else Finding { reason: :missing, frame: @next_frame }
+    @spell_start = frame
+  }
+
+  @next_frame = frame + 1
+  match reading {
+    :measured(_) => @spell_start = @next_frame
+    :no_range => {
+      @doubt = @doubt else Finding { reason: :no_range, frame }
+      @spell_start = @next_frame
+    }
+    :clipped_low(_) | :clipped_high(_) | :unsettled => {
+      spell = @next_frame - @spell_start
+      @longest_spell = max(@longest_spell, spell)
+      if spell > @limit.blind {
+        @doubt = @doubt else Finding { reason: :blind, frame: @spell_start }
+      }
+    }
+  }
+}
+
+fn breach_of(limit: Limit, reading: Reading) -> Reason? {
+  match reading {
+    :measured(value) if value.microvolts > limit.high => :above
+    :measured(value) if value.microvolts < limit.low => :below
+    :clipped_high(some(bound)) if bound.microvolts > limit.high => :clipped_high
+    :clipped_low(some(bound)) if bound.microvolts < limit.low => :clipped_low
+    else => none
+  }
+}
+
+// Returns none if the limit passes. `length` is the recording's, in frames, including lost ones.
+// It's none if the recording lacks its last block.
+pub fn Judge.finding(self, length: Size?) -> Finding? {
+  if @breach is not none { return @breach }
+
+  is_covered = match @limit.last {
+    :frame(last) => last < @next_frame
+    :end => length is some(frames) and max(frames - 1, @limit.first) < @next_frame
+  }
+
+  var doubt = @doubt
+  if not is_covered {
+    doubt = doubt else Finding { reason: :missing, frame: @next_frame }
+  }
+
+  // With nothing measured, the first frame is missing, has no range, or else starts a spell.
+  if @peaks.minimum is none and doubt?.frame != @limit.first {
+    return Finding { reason: :blind, frame: @limit.first }
+  }
+
+  doubt
+}
+
+pub fn Judge.verdict(self, length: Size?) -> Verdict {
+  @finding(length)?.reason.verdict else :passed
+}
