@@ -14,12 +14,7 @@ fn judged(limit: Limit, readings: [Reading?], has_ended: Bool = true) -> Outcome
     if found is some(reading) { judge.add(frame, reading) }
   }
 
-  Outcome {
-    minimum: judge.peaks.minimum?.value.microvolts,
-    maximum: judge.peaks.maximum?.value.microvolts,
-    longest_spell: judge.longest_spell,
-    finding: judge.finding(if has_ended { readings.size } else { none }),
-  }
+  Outcome.from_judge(judge, if has_ended { readings.size } else { none })
 }
 
 fn at(frame: Int, reason: Reason) -> Finding { Finding { reason, frame } }

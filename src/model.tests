@@ -2,10 +2,12 @@
 // should be made of it from what it did, without reading the file.
 import ./blocks { Block, ChannelCount, Range, Sample, Setup }
 import ./channel { Reading, Value }
+import ./limits { ChannelNumber, Last, Limit }
 import ./peaks { Peak }
 import ./recordings { blocks_of, marked, packed, plain }
 import ./sequence { Gap, Loss }
 import ./survey { Row }
+import ./verdict_model { Outcome }
 
 // What became of a block on its way into the file.
 pub type Fate =
@@ -117,7 +119,14 @@ fn model_gaps(original: [Block], fates: [Fate]) -> List<Gap> {
 }
 
 // A file, and what should be found in it.
-pub data Case { file: List<u8>, channels: Size, rows: List<Row>, gaps: List<Gap>, is_healthy: Bool }
+pub data Case {
+  file: List<u8>,
+  channels: Size,
+  rows: List<Row>,
+  gaps: List<Gap>,
+  is_healthy: Bool,
+  length: Size?,
+}
 
 pub fn Case.of(original: [Block], chosen_fates: [Fate]) -> Case {
   var fates = copy chosen_fates[..original.size], file = List<u8>()
@@ -134,12 +143,60 @@ pub fn Case.of(original: [Block], chosen_fates: [Fate]) -> Case {
     rows: model_rows(original, fates),
     gaps: model_gaps(original, fates),
     is_healthy: fates.all(fate => fate is :kept | :also_kept),
+    length: if is_lost(fates[fates.size - 1]) {
+      none
+    } else {
+      original.sum(block => block.frames())
+    },
   }
 }
 
 pub fn Case.frames(self) -> Size { @rows.count(row => row.channel == 1) }
 
 pub fn Case.rows_of(self, channel: Int) -> List<Row> { @rows.filter(row => row.channel == channel) }
+
+pub fn Case.outcome_of(self, limit: Limit) -> Outcome {
+  var readings = List<Reading?>()
+  for row in @rows_of(limit.channel) {
+    readings.grow_to(row.frame, none)
+    readings.push(row.reading)
+  }
+
+  if @length is some(frames) { readings.grow_to(frames, none) }
+  Outcome.of(limit, readings, @length is not none)
+}
+
+// The makings of a limit whose window and volts are near those of these recordings.
+pub data Sketch { channel: u8, low: u16, high: u16, first: u8, span: u8?, blind: u8 }
+
+// Its channel may be one more than the recording has.
+pub fn Sketch.limit(self, channels: ChannelCount) -> Limit {
+  Limit {
+    name: "from-{@first}",
+    channel: Int(@channel) % min(channels + 1, 16) + 1,
+    low: -100_000 - Int(@low) * 1_000,
+    high: 90_000 + Int(@high) * 1_000,
+    first: @first,
+    last: if @span is some(span) { :frame(Int(@first) + span) } else { :end },
+    blind: @blind,
+  }
+}
+
+// For `eventful`: windows that start and stop on both sides of each block's edge.
+pub fn edge_limits(channel: ChannelNumber) -> List<Limit> {
+  var limits = List<Limit>()
+  for edge in 64..=512 by 64 {
+    for first in [edge - 64, edge - 1] {
+      for last in [Last.frame(first + 2), :frame(edge - 1), :frame(edge), :end] {
+        for high in [1_500_000, 300_000_000] {
+          limits.push(Limit { name: "edge", channel, low: -high, high, first, last, blind: 2 })
+        }
+      }
+    }
+  }
+
+  limits
+}
 
 pub fn measured_in(rows: [Row]) -> List<Peak> {
   rows.filter_map(row => {

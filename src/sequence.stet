@@ -17,16 +17,20 @@ pub type Sequence {
   pub readonly setup: Setup? = none,
   pub readonly end: Size = 0,
   pub readonly next_number: Int where 0 <= it <= 1 << 32 = 0,
-  pub readonly has_ended: Bool = false,
+
+  // The recording's frames, including lost ones. It's unknown until the last block comes.
+  pub readonly length: Size? = none,
 }
 
 pub fn Sequence.new() -> Sequence { Sequence {} }
+
+pub fn Sequence.has_ended(self) -> Bool { @length is not none }
 
 // Accepts the next sound block in the file, unless it's a stray, which becomes part of a later gap.
 pub fn Sequence.place(edit self, found: Located) -> Placement {
   spec block = found.block
   spec is_other_run = old @setup is some(setup) and setup != block.setup
-  claim (result is :stray) == (old @has_ended or is_other_run or block.number < old @next_number)
+  claim (result is :stray) == (old @has_ended() or is_other_run or block.number < old @next_number)
 
   // A block only follows on if no byte and no block has been skipped.
   claim (result is :follows)
@@ -38,7 +42,7 @@ pub fn Sequence.place(edit self, found: Located) -> Placement {
     @setup == block.setup
       and @end == found.end
       and @next_number == block.number + 1
-      and @has_ended == (block.samples.size < 64 * block.setup.channels)
+      and @has_ended() == (block.samples.size < 64 * block.setup.channels)
   }
 
   if @is_stray(found.block) { return :stray }
@@ -46,12 +50,15 @@ pub fn Sequence.place(edit self, found: Located) -> Placement {
   @setup = found.block.setup
   @end = found.end
   @next_number = Int(found.block.number) + 1
-  @has_ended = found.block.frames() < frames_per_block
+  if found.block.frames() < frames_per_block {
+    @length = found.block.first_frame() + found.block.frames()
+  }
+
   if gap is some(damage) { :after_gap(damage) } else { :follows }
 }
 
 fn Sequence.is_stray(self, block: Block) -> Bool {
-  @has_ended or block.number < @next_number or (@setup is some(setup) and setup != block.setup)
+  @has_ended() or block.number < @next_number or (@setup is some(setup) and setup != block.setup)
 }
 
 fn Sequence.gap_before(self, found: Located) -> Gap? {
@@ -68,13 +75,13 @@ fn Sequence.gap_before(self, found: Located) -> Gap? {
 
 // Returns the damage after the last block that was accepted.
 pub fn Sequence.final_gap(self, file_size: Size) -> Gap? {
-  claim (result is none) == (@has_ended and @end == file_size)
+  claim (result is none) == (@has_ended() and @end == file_size)
 
-  if @has_ended and @end == file_size { return none }
+  if @has_ended() and @end == file_size { return none }
   Gap {
     start: @end,
     end: file_size,
-    loss: if @has_ended { :nothing } else { :frames_from(@next_frame()) },
+    loss: if @has_ended() { :nothing } else { :frames_from(@next_frame()) },
   }
 }
 

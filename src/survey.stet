@@ -1,7 +1,10 @@
-// Reads a whole file, passing each sample to its channel and each reading to that channel's peaks.
+// Reads a whole file, passing each sample to its channel and each reading to that channel's peaks,
+// and to the judges of any limits on it.
 import ./blocks { Block, Count, Located, Sample }
 import ./channel { Channel, Reading }
 import ./contents
+import ./judge { Judge }
+import ./limits { Limit }
 import ./peaks { Peak, Peaks }
 import ./sequence { Gap, Sequence }
 import ./timeline { Entry }
@@ -15,6 +18,7 @@ pub type Survey {
   sequence: Sequence = Sequence.new(),
   channels: List<Channel> = [],
   pub readonly peaks: List<Peaks> = [],
+  pub readonly judges: List<Judge>,
   pub readonly gaps: List<Gap> = [],
   pub readonly frames: Int = 0,
 
@@ -24,23 +28,23 @@ pub type Survey {
   claim @sequence.setup == @recording.last()?.block.setup
   claim @sequence.end == contents.end_of(@recording)
   claim @sequence.next_number == contents.number_after(@recording)
-  claim @sequence.has_ended
+  claim @sequence.has_ended()
     == (@recording.last() is some(last) and not contents.is_full(last.block))
   claim @peaks.size == @channels.size
   claim @channels.size == (@sequence.setup?.channels else 0)
   claim every channel in @channels { @sequence.setup?.settling == channel.settling }
 
 // Calls `visit` with every sample of the recording, in order.
-pub fn Survey.of<E>(file: [u8], visit: fn(Row) fails E) -> Survey {
+pub fn Survey.of<E>(file: [u8], visit: fn(Row) fails E, limits: [Limit] = []) -> Survey {
   // A file is only healthy if its recording's last block was read, and nothing came after that.
   claim if succeeds and result.is_healthy() {
-    result.sequence.has_ended and result.sequence.end == file.size
+    result.sequence.has_ended() and result.sequence.end == file.size
   }
 
   claim if succeeds { result.describes(file) }
 
   proof contents.only_whole_files_have_no_gaps(file)
-  var survey = Survey {}, offset: Size = 0
+  var survey = Survey { judges: limits.map(limit => Judge.new(limit)) }, offset: Size = 0
   spec var seen: [Located] = []
   while unpack.next_block(file, offset) is some(found) {
     invariant seen + contents.sound_blocks(file, offset) == contents.sound_blocks(file, 0)
@@ -92,6 +96,8 @@ spec fn Survey.is_at(self, offset: Int, next: Int) -> Bool {
 }
 
 pub fn Survey.is_healthy(self) -> Bool { @gaps.is_empty() }
+
+pub fn Survey.length(self) -> Size? { @sequence.length }
 
 // Returns whether the block is part of the recording, and if so gets the channels ready for it.
 fn Survey.admit(edit self, found: Located) -> Bool {
@@ -177,6 +183,10 @@ fn Survey.read_sample(
   spec entries = timeline.partway(@recording, index, offset)
   reading = @channels[index].read(sample)
   @peaks[index].add(frame, reading)
+  for edit judge in @judges {
+    if judge.limit.channel == index + 1 { judge.add(frame, reading) }
+  }
+
   prove @has_followed(index, entries + [:sample(frame, sample)])
   reading
 }

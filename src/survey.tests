@@ -1,6 +1,7 @@
 import ./blocks { ChannelCount, Sample, Setup }
-import ./model { Case, Fate, eventful, every_fate, recording }
+import ./model { Case, Fate, Sketch, edge_limits, eventful, every_fate, recording }
 import ./recordings { blocks_of, marked, packed, plain }
+import ./verdict_model { Outcome }
 
 fn expect_peaks(peaks: Peaks, rows: [Row]) {
   expect peaks.minimum == model.minimum_of(rows)
@@ -39,6 +40,28 @@ test "every number of channels matches the model, with every status on each chan
   }
 
   expect_survey(expected)
+}
+
+fn expect_judges(expected: Case, limits: [Limit]) {
+  survey = Survey.of(expected.file, _ => {}, limits)
+  expect survey.judges.map(judge => Outcome.from_judge(judge, survey.length()))
+    == limits.map(limit => expected.outcome_of(limit))
+}
+
+test "limits are judged as the model judges them, whatever happens to the blocks" (
+  setup: Setup,
+  frames_short: u8,
+  special: List<(u16, Sample)>,
+  fates: [Fate; 5],
+  sketches: [Sketch; 8],
+) {
+  original = recording(Setup { ..setup, run: 1 }, 256 - Int(frames_short), special)
+  expect_judges(Case.of(original, fates), sketches.map(sketch => sketch.limit(setup.channels)))
+}
+
+test "so are windows at the edges of blocks" {
+  expected = Case.of(eventful(3), each(every_fate, List.filled(8, Fate.kept)))
+  expect_judges(expected, edge_limits(3) + edge_limits(1) + edge_limits(4))
 }
 
 const pair = Setup { run: 1, channels: 2, settling: 1 }

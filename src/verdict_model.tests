@@ -1,10 +1,20 @@
 // A plain model of a verdict. It lays out every frame of the window, lists every reason that they
 // give, and picks the earliest. So it's only for short windows.
 import ./channel { Reading }
-import ./judge { Finding, Reason }
+import ./judge { Finding, Judge, Reason }
 import ./limits { Limit }
 
 pub data Outcome { minimum: Int?, maximum: Int?, longest_spell: Int, finding: Finding? }
+
+// The program's answer, to compare with the model's.
+pub fn Outcome.from_judge(judge: Judge, length: Size?) -> Outcome {
+  Outcome {
+    minimum: judge.peaks.minimum?.value.microvolts,
+    maximum: judge.peaks.maximum?.value.microvolts,
+    longest_spell: judge.longest_spell,
+    finding: judge.finding(length),
+  }
+}
 
 // `readings` has one item for each frame of the recording, which is none if the frame was lost.
 pub fn Outcome.of(limit: Limit, readings: [Reading?], has_ended: Bool) -> Outcome {
