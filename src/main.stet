@@ -1,4 +1,4 @@
-// readings COMMAND FILE
+// readings COMMAND FILE [LIMITS]
 //
 // Decodes an auto-ranging logger's file. README.md describes the commands and the exit codes.
 must only panic explicitly
@@ -7,6 +7,7 @@ import cli
 import io
 import system
 import ./cross_check
+import ./limits { Limit }
 import ./report
 import ./sequence { Gap }
 import ./survey { Survey }
@@ -16,6 +17,7 @@ type Command =
   | peaks(file: cli.FileOrDash)  // print each channel's measured minimum and maximum
   | samples(file: cli.FileOrDash)  // list every sample as CSV, with its raw count and its status
   | repack(file: cli.FileOrDash)  // write a healthy file to standard output, through the old packer
+  | check(file: cli.FileOrDash, limits: cli.File)  // judge the recording against a file of limits
 
 Command is cli.Cli
 
@@ -23,6 +25,8 @@ const exit_damaged: u8 = 1
 const exit_unreadable: u8 = 2
 const exit_output_lost: u8 = 3
 const exit_disagreement: u8 = 4
+const exit_failed: u8 = 5
+const exit_unknown: u8 = 6
 
 type Failure { exit_code: u8, message: Text }
 
@@ -40,6 +44,12 @@ fn read_file(source: cli.FileOrDash) -> List<u8> {
   }
 
   io.reader_or_stdin(source.path()).read_all() catch e {
+    fail Failure { exit_code: exit_unreadable, message: "{e}" }
+  }
+}
+
+fn read_limits(source: cli.File) -> List<Limit> {
+  limits.parse(io.reader(source.path()).read_all()) catch e {
     fail Failure { exit_code: exit_unreadable, message: "{e}" }
   }
 }
@@ -93,6 +103,17 @@ fn print_repacked(file: [u8]) -> Survey {
   checked.survey
 }
 
+fn print_verdicts(file: [u8], to_judge: [Limit]) -> Survey {
+  claim before io.with_stdout(_) { cross_check.check(file) returned _ }
+  claim if succeeds { result.describes(file) }
+  claim if succeeds { io.printed() == report.verdict_table(result).bytes }
+
+  _ = check_and_report(file)
+  survey = Survey.of(file, _ => {}, to_judge)
+  io.with_stdout(add => add(report.verdict_table(survey)))
+  survey
+}
+
 fn run(command: Command) -> Survey {
   claim if succeeds {
     any read_file returned file { result.describes(file) }
@@ -105,10 +126,16 @@ fn run(command: Command) -> Survey {
     }
   }
 
+  claim if succeeds and command is not :check(_, _) { result.judges.is_empty() }
+
   match command {
     :peaks(source) => print_peaks(read_file(source))
     :samples(source) => print_samples(read_file(source))
     :repack(source) => print_repacked(read_file(source))
+    :check(source, limits_file) => {
+      to_judge = read_limits(limits_file)  // A refusal has to come before FILE is read.
+      print_verdicts(read_file(source), to_judge)
+    }
   } catch e {
     fail match e {
       Failure(failure) => failure
@@ -138,7 +165,11 @@ fn report_damage(gaps: [Gap]) {
 fn main() -> u8 {
   // A damaged file is never passed off as healthy, and each place of damage is reported.
   claim every run returned survey {
-    result == if survey.is_healthy() { 0 } else { 1 }
+    result == match (survey.tally(:failed), survey.tally(:unknown)) {
+      (0, 0) => if survey.is_healthy() { 0 } else { 1 }
+      (0, _) => 6
+      else => 5
+    }
   }
 
   claim cli.read<Command> failed _ or run called
@@ -151,5 +182,7 @@ fn main() -> u8 {
     return failure.exit_code
   }
 
+  if survey.tally(:failed) > 0 { return exit_failed }
+  if survey.tally(:unknown) > 0 { return exit_unknown }
   if survey.is_healthy() { 0 } else { exit_damaged }
 }

@@ -2,7 +2,8 @@
 import server/scenarios { CommandResult, run_command, write_file }
 import ./blocks { Block, Sample, Setup }
 import ./channel { Reading, Value }
-import ./model { Case, Fate, eventful, every_fate, recording }
+import ./limits { Limit }
+import ./model { Case, Fate, edge_limits, eventful, every_fate, recording }
 import ./old_codec { OldCodec }
 import ./recordings { blocks_of, marked, packed, plain }
 import ./peaks { Peak }
@@ -273,10 +274,13 @@ test "a channel has no range until its first marker, which isn't damage" with sc
 
 // What follows writes out the model's answers, without any of the program's own formatting.
 
+fn volts(microvolts: Int) -> Text {
+  (sign, size) = (if microvolts < 0 { "-" } else { "" }, microvolts.abs())
+  "{sign}{size / 1_000_000}.{(size % 1_000_000).zero_pad(6)}"
+}
+
 fn volts_and_range(value: Value) -> List<Text> {
-  (sign, size) = (if value.microvolts < 0 { "-" } else { "" }, value.microvolts.abs())
-  label = ["20mV", "200mV", "2V", "20V", "200V"][Int(value.range)]
-  ["{sign}{size / 1_000_000}.{(size % 1_000_000).zero_pad(6)}", label]
+  [volts(value.microvolts), ["20mV", "200mV", "2V", "20V", "200V"][Int(value.range)]]
 }
 
 fn expected_csv(rows: [Row]) -> Text {
@@ -362,4 +366,95 @@ test "all that's printed matches the model, whatever happens to the blocks" (
 ) with scenarios {
   original = recording(Setup { ..setup, run: 1 }, 256 - Int(frames_short), special)
   expect_output(Case.of(original, fates))
+}
+
+// The rest of these tests are of `check`.
+
+fn run_check(file: [u8], limit_lines: Str, arguments: Str = "check in limits") -> CommandResult {
+  var outcome = CommandResult {}
+  scenarios.run(main, autostart: false, () => {
+    write_file("in", file)
+    write_file("limits", limit_lines)
+    outcome = run_command(arguments)
+  })
+
+  outcome
+}
+
+// README.md's recording.
+fn bench() -> List<u8> {
+  var samples = [
+    410, 505, 395, 499, 402, 498, 1250, 501, 2047, 497, 1900, 500, 720, 502, 480, 504, 655, 499,
+    512, 503,
+  ].map(count => plain(i16(count)))
+  samples[0] = marked(:millivolts_200, 3, 410)
+  samples[1] = marked(:volts_20, -2, 505)
+  samples[10] = marked(:volts_2, -1, 1900)
+  samples[15] = marked(:volts_20, 1, 504)
+  packed(blocks_of(Setup { run: 7, channels: 2, settling: 2 }, samples))
+}
+
+test "a healthy file that's within its limits exits with 0" with scenarios {
+  stdout = """
+    name  channel     min V     max V  blind  verdict  reason  frame
+    rail        2  4.980000  5.040000      0     pass       -      -
+
+    1 passed, 0 failed, 0 unknown.
+    10 frames read. The file is healthy.
+
+    """
+
+  expect run_check(bench(), "rail 2 4.9 5.1 2 end 0\n") == CommandResult { stdout }
+}
+
+test "the tallies have no commas" with scenarios {
+  outcome = run_check(bench(), "a 2 4 6 2 9 0\nb 2 0 1 2 9 0\nc 3 0 1 2 9 0\n".repeat(1000))
+  expect outcome.exit_code == 5
+  expect outcome.stdout.contains("\n1000 passed, 1000 failed, 1000 unknown.\n")
+}
+
+test "limits are refused before the recording is read" with scenarios {
+  (limit_lines, name, message) = each(
+    ("# rails\n\nbad 1 0 1 5 4 0\n", "limits", "line 3 of the limits file: FIRST is above LAST"),
+    ("# rails\n", "limits", "the limits file has no limits"),
+    ("", "x", "\"x\": no such file or folder"),
+  )
+
+  expect run_check(damaged(), limit_lines, "check {each("in", "absent")} {name}")
+    == CommandResult { exit_code: 2, stderr: "readings: {message}\n" }
+}
+
+test "there's no verdict if the recording can't be read, or the old code disagrees" with scenarios {
+  file = bench()
+  expect run_check(file, "a 1 0 1 0 1 0", "check x limits")
+    == CommandResult { exit_code: 2, stderr: "readings: \"x\": no such file or folder\n" }
+
+  OldCodec.next_block.answer_next(none)
+  stderr = "readings: the old unpacker disagrees about the next block from byte 0\n"
+  expect run_check(file, "a 1 0 1 0 1 0") == CommandResult { exit_code: 4, stderr }
+}
+
+fn limit_line(limit: Limit) -> Text {
+  last: Text = if limit.last is :frame(frame) { "{frame}" } else { "end" }
+  "{limit.name} {limit.channel} {volts(limit.low)} {volts(limit.high)} {limit.first} {last} {limit.blind}\n"
+}
+
+fn expected_verdict(expected: Case, limit: Limit) -> Text {
+  outcome = expected.outcome_of(limit)
+  extremes = [outcome.minimum, outcome.maximum].map(found => found.map(volts) else "-").join(" ")
+  start = "{limit.name} {limit.channel} {extremes} {outcome.longest_spell}"
+  found = outcome.finding else return "{start} pass - -"
+  verdict = if found.reason is :missing | :no_range | :blind { "unknown" } else { "fail" }
+  "{start} {verdict} {found.reason.name.replace("_", " ")} {found.frame}"
+}
+
+test "every row of verdicts matches the model" with scenarios {
+  expected = Case.of(eventful(16), each(every_fate, List.filled(8, Fate.kept)))
+  to_judge = edge_limits(16) + edge_limits(1)
+  outcome = run_check(expected.file, to_judge.map(limit_line).join(""))
+  expect outcome.exit_code == 5 and outcome.stderr == expected.gaps.map(expected_complaint).join("")
+
+  lines = outcome.stdout.lines().map(line => line.words().list().join(" "))
+  expect lines[1..lines.size - 3] == to_judge.map(limit => expected_verdict(expected, limit))
+  expect lines.last() == expected_table(expected).last()
 }

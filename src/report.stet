@@ -1,6 +1,7 @@
 // Turns a survey into text.
 import unicode { Align }
 import ./channel { Value }
+import ./judge { Judge }
 import ./peaks { Peak, Peaks }
 import ./sequence { Gap }
 import ./survey { Row, Survey }
@@ -15,7 +16,7 @@ const headings: List<Text> = [
 pub fn peak_table(survey: Survey) -> Text {
   var rows: List<List<Text>> = [headings]
   for index, peaks in survey.peaks { rows.push(channel_cells(index + 1, peaks)) }
-  unicode.format_table(rows, List.filled(headings.size, Align.right)) + "\n{verdict(survey)}\n"
+  unicode.format_table(rows, List.filled(headings.size, Align.right)) + "\n{file_summary(survey)}\n"
 }
 
 fn channel_cells(channel: Int, peaks: Peaks) -> List<Text> {
@@ -40,9 +41,36 @@ fn peak_cells(found: Peak?) -> List<Text> {
   [volts(peak.value), peak.value.range.label, "{peak.frame}"]
 }
 
+const verdict_headings: List<Text> = [
+  "name", "channel", "min V", "max V", "blind", "verdict", "reason", "frame",
+]
+
+pub fn verdict_table(survey: Survey) -> Text {
+  var rows: List<List<Text>> = [verdict_headings]
+  for judge in survey.judges { rows.push(limit_cells(judge, survey.length())) }
+
+  (passed, failed, unknown) = (survey.tally(:passed), survey.tally(:failed), survey.tally(:unknown))
+  unicode.format_table(rows, List.filled(verdict_headings.size, Align.right))
+    + "\n{passed} passed, {failed} failed, {unknown} unknown.\n{file_summary(survey)}\n"
+}
+
+fn limit_cells(judge: Judge, length: Size?) -> List<Text> {
+  finding = judge.finding(length)
+  [
+    judge.limit.name,
+    "{judge.limit.channel}",
+    if judge.peaks.minimum is some(peak) { volts(peak.value) } else { "-" },
+    if judge.peaks.maximum is some(peak) { volts(peak.value) } else { "-" },
+    "{judge.longest_spell}",
+    judge.verdict(length).label,
+    finding?.reason.label else "-",
+    if finding is some(found) { "{found.frame}" } else { "-" },
+  ]
+}
+
 fn volts(value: Value) -> Text { Volts.units(value.microvolts).text() }
 
-fn verdict(survey: Survey) -> Text {
+fn file_summary(survey: Survey) -> Text {
   frames = survey.frames.with_noun("frame", "frames")
   if survey.is_healthy() { return "{frames} read. The file is healthy." }
   "{frames} read. The file is damaged in {survey.gaps.size.with_noun("place", "places")}."

@@ -3,7 +3,7 @@
 import ./blocks { Block, Count, Located, Sample }
 import ./channel { Channel, Reading }
 import ./contents
-import ./judge { Judge }
+import ./judge { Judge, Verdict }
 import ./limits { Limit }
 import ./peaks { Peak, Peaks }
 import ./sequence { Gap, Sequence }
@@ -98,6 +98,11 @@ spec fn Survey.is_at(self, offset: Int, next: Int) -> Bool {
 pub fn Survey.is_healthy(self) -> Bool { @gaps.is_empty() }
 
 pub fn Survey.length(self) -> Size? { @sequence.length }
+
+// How many limits got this verdict.
+pub fn Survey.tally(self, verdict: Verdict) -> Size {
+  @judges.count(judge => judge.verdict(@length()) == verdict)
+}
 
 // Returns whether the block is part of the recording, and if so gets the channels ready for it.
 fn Survey.admit(edit self, found: Located) -> Bool {

@@ -32,6 +32,16 @@ expect_text out '4,1,2047,clipped high,,'
 expect_exit 0 "$PROGRAM" repack bench.arl
 cmp out bench.arl
 
+expect_exit 5 "$PROGRAM" check bench.arl "$project/examples/limits.txt"
+expect_text out '1 passed, 1 failed, 1 unknown.'
+expect_exit 5 "$PROGRAM" check - "$project/examples/limits.txt" < bench.arl
+expect_text out 'fail  clipped high      4'
+
+# A refusal doesn't wait for input that never ends.
+echo 'rail 2 5.1 4.9 2 end 0' > backward.txt
+yes | expect_exit 2 "$PROGRAM" check - backward.txt
+expect_text err 'line 1'
+
 head -c 30 bench.arl | expect_exit 1 "$PROGRAM" peaks -
 expect_text err 'damage at byte 0: 30 bytes skipped'
 
@@ -55,6 +65,7 @@ expect_text err 'no such file or folder'
 if [ -e /dev/full ]; then
   expect_exit 3 sh -c '"$PROGRAM" peaks bench.arl > /dev/full'
   expect_text err 'the output is incomplete'
+  expect_exit 3 sh -c '"$PROGRAM" check bench.arl "$0" > /dev/full' "$project/examples/limits.txt"
 fi
 
 expect_exit 0 "$PROGRAM" --help
