@@ -1,6 +1,6 @@
 // These tests run the real main on a simulated machine.
 import server/scenarios { CommandResult, run_command, write_file }
-import ./blocks { Block, Sample, Setup }
+import ./blocks { Block, Marker, Range, Sample, Setup }
 import ./channel { Reading, Value }
 import ./limits { Limit }
 import ./model { Case, Fate, edge_limits, eventful, every_fate, recording }
@@ -457,4 +457,199 @@ test "every row of verdicts matches the model" with scenarios {
   lines = outcome.stdout.lines().map(line => line.words().list().join(" "))
   expect lines[1..lines.size - 3] == to_judge.map(limit => expected_verdict(expected, limit))
   expect lines.last() == expected_table(expected).last()
+}
+
+// The owner's cases for `check`. Like the earlier ones, their files begin with a stray byte.
+fn owners_short_file(run: u16, counts: [Int], markers: [(Int, Range, Int)]) -> List<u8> {
+  var samples = counts.map(count => plain(i16(count)))
+  for (frame, range, zero) in markers { samples[frame].marker = Marker { range, zero: i16(zero) } }
+  owners_file(blocks_of(Setup { run, channels: 1, settling: 2 }, samples))
+}
+
+fn power_up() -> List<u8> {
+  owners_short_file(21, [0, 1792, 1536, 1282, 514, 512, 517, 515], [(1, :volts_20, 2)])
+}
+
+fn expect_verdicts(file: [u8], limit_lines: Str, exit_code: Int, stdout: Str) {
+  outcome = run_check(file, limit_lines)
+  expect outcome.exit_code == exit_code and outcome.stderr.contains("damage")
+  expect outcome.stdout == stdout
+}
+
+test "a window can leave out power-up, and damage alone exits with 1" with scenarios {
+  file = power_up()
+  limit_lines = """
+    # name channel low high first last blind
+
+    steady 1 5.1 5.15 4 end 0
+    power-up\t1  0 13 1 4 2
+
+    """
+
+  stdout = """
+        name  channel     min V      max V  blind  verdict  reason  frame
+      steady        1  5.100000   5.150000      0     pass       -      -
+    power-up        1  5.120000  12.800000      2     pass       -      -
+
+    2 passed, 0 failed, 0 unknown.
+    8 frames read. The file is damaged in 1 place.
+
+    """
+
+  expect_verdicts(file, limit_lines, 1, stdout)
+}
+
+test "a limit is exact, and fails at its earliest breach" with scenarios {
+  file = power_up()
+  limit_lines = """
+    over 1 5.1 5.149999 4 end 0
+    both 1 5.11 5.14 4 7 0
+    all 1 0 12 0 99 0
+    early 1 0 1 1 2 1
+    allowed 1 0 1 1 2 2
+    one 1 5.12 5.12 4 4 0
+
+    """
+
+  stdout = """
+       name  channel     min V      max V  blind  verdict  reason  frame
+       over        1  5.100000   5.150000      0     fail   above      6
+       both        1  5.100000   5.150000      0     fail   below      5
+        all        1  5.100000  12.800000      2     fail   above      3
+      early        1         -          -      2  unknown   blind      1
+    allowed        1         -          -      2  unknown   blind      1
+        one        1  5.120000   5.120000      0     pass       -      -
+
+    1 passed, 3 failed, 2 unknown.
+    8 frames read. The file is damaged in 1 place.
+
+    """
+
+  expect_verdicts(file, limit_lines, 5, stdout)
+}
+
+test "BLIND allows a range switch, counting only the window's frames" with scenarios {
+  counts = [0, 256, 256, 258, -2047, 256, 1792, 1280, 32, 33, 34, 37, 36]
+  file =
+    owners_short_file(7, counts, [(1, :millivolts_200, 0), (6, :volts_2, 0), (11, :volts_2, 2)])
+  limit_lines = """
+    strict 1 -1 1 3 end 0
+    allow-1 1 -1 1 3 end 1
+    allow-2 1 -1 1 3 end 2
+    part 1 -1 1 7 end 1
+    restated 1 0.032 0.035 8 end 0
+
+    """
+
+  stdout = """
+        name  channel     min V     max V  blind  verdict  reason  frame
+      strict        1  0.025600  0.035000      2  unknown   blind      4
+     allow-1        1  0.025600  0.035000      2  unknown   blind      6
+     allow-2        1  0.025600  0.035000      2     pass       -      -
+        part        1  0.032000  0.035000      1     pass       -      -
+    restated        1  0.032000  0.035000      0     pass       -      -
+
+    3 passed, 0 failed, 2 unknown.
+    13 frames read. The file is damaged in 1 place.
+
+    """
+
+  expect_verdicts(file, limit_lines, 6, stdout)
+}
+
+test "a clipped sample fails only if it has settled and is beyond the limit" with scenarios {
+  counts = [0, 16, -2047, 19, -2047, 35, 19, 2047, 384, -2040, 16]
+  file = owners_short_file(0, counts, [(1, :millivolts_200, 3)])
+  limit_lines = """
+    settling 1 -0.1 0.1 1 3 0
+    low 1 -0.204999 1 3 5 9
+    low-edge 1 -0.205 1 3 5 0
+    high 1 0 0.2043 5 8 9
+    high-edge 1 0 0.2044 5 8 1
+
+    """
+
+  stdout = """
+         name  channel     min V     max V  blind  verdict        reason  frame
+     settling        1  0.001600  0.001600      2  unknown         blind      1
+          low        1  0.001600  0.003200      1     fail   clipped low      4
+     low-edge        1  0.001600  0.003200      1  unknown         blind      4
+         high        1  0.001600  0.038100      1     fail  clipped high      7
+    high-edge        1  0.001600  0.038100      1     pass             -      -
+
+    1 passed, 2 failed, 2 unknown.
+    11 frames read. The file is damaged in 1 place.
+
+    """
+
+  expect_verdicts(file, limit_lines, 5, stdout)
+}
+
+test "billions of frames can be missing" with scenarios {
+  var samples = List.filled(64, plain(50))
+  samples[0] = plain(0)
+  samples[1] = marked(:volts_2, 0, 50)
+  file = owners_file([
+    owners_block(114, 0, samples),
+    owners_block(114, 0x7f00_0000, [plain(1792), marked(:volts_2, 0, 51), plain(52)]),
+  ])
+
+  limit_lines = """
+    before 1 0 1 1 63 0
+    across 1 0 1 1 end 999999999999
+    after 1 0 1 136365211648 end 9
+    stated 1 0 1 136365211649 end 0
+    past 1 0 1 136365211649 999999999999 0
+    late 1 0 1 136365211657 end 0
+    absent 2 0 1 1 63 0
+
+    """
+
+  stdout = """
+      name  channel     min V     max V  blind  verdict    reason         frame
+    before        1  0.050000  0.050000      0     pass         -             -
+    across        1  0.050000  0.052000      0  unknown   missing            64
+     after        1  0.051000  0.052000      0  unknown  no range  136365211648
+    stated        1  0.051000  0.052000      0     pass         -             -
+      past        1  0.051000  0.052000      0  unknown   missing  136365211651
+      late        1         -         -      0  unknown   missing  136365211657
+    absent        2         -         -      0  unknown   missing             1
+
+    2 passed, 0 failed, 5 unknown.
+    67 frames read. The file is damaged in 2 places.
+
+    """
+
+  expect_verdicts(file, limit_lines, 6, stdout)
+}
+
+test "without the last block, a window to the end can't pass" with scenarios {
+  var samples = List.filled_by(4 * 64, at => plain(if at % 2 == 0 { 7 } else { 50 }))
+  samples[0] = plain(0)
+  samples[1] = marked(:volts_2, 0, 50)
+  file = owners_file(blocks_of(Setup { run: 42, channels: 4, settling: 0 }, samples)[..1])
+  limit_lines = """
+    known 2 0 1 0 63 0
+    to-end 2 0 1 0 end 99
+    unstated 1 0 1 5 end 99
+
+    """
+
+  stdout = """
+        name  channel     min V     max V  blind  verdict    reason  frame
+       known        2  0.050000  0.050000      0     pass         -      -
+      to-end        2  0.050000  0.050000      0  unknown   missing     64
+    unstated        1         -         -      0  unknown  no range      5
+
+    1 passed, 0 failed, 2 unknown.
+    64 frames read. The file is damaged in 2 places.
+
+    """
+
+  expect_verdicts(file, limit_lines, 6, stdout)
+}
+
+test "LOW above HIGH is refused" with scenarios {
+  outcome = run_check(power_up(), "# rails\ngood 1 0 13 4 end 0\nbad 1 5.2 5.1 4 end 0\n")
+  expect outcome.exit_code == 2 and outcome.stdout == "" and outcome.stderr.contains("line 3")
 }
