@@ -44,7 +44,7 @@ pub fn Judge.new(limit: Limit) -> Judge {
 
 // Readings have to be added in the order of their frames.
 pub fn Judge.add(edit self, frame: Size, reading: Reading) {
-  if frame < @limit.first or (@limit.last is :frame(last) and frame > last) { return }
+  if not @limit.overlaps(frame, frame) { return }
 
   @peaks.add(frame, reading)
   if @breach is none and breach_of(@limit, reading) is some(reason) {

@@ -17,6 +17,11 @@ pub data Limit {
   blind: Size,
 }
 
+// Whether any of a recording's frames in `first..=last` is inside the window.
+pub fn Limit.overlaps(self, first: Int, last: Int) -> Bool {
+  @first <= last and (@last is not :frame(frame) or first <= frame)
+}
+
 pub table Problem  | message: Str {
   field_count      | "expected NAME CHANNEL LOW HIGH FIRST LAST BLIND"
   bad_name         | "NAME may only have ASCII letters, digits, - and _"

@@ -126,7 +126,7 @@ fn run(command: Command) -> Survey {
     }
   }
 
-  claim if succeeds and command is not :check(_, _) { result.judges.is_empty() }
+  claim if succeeds and command is not :check(_, _) { result.panel.judges.is_empty() }
 
   match command {
     :peaks(source) => print_peaks(read_file(source))

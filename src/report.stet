@@ -47,7 +47,7 @@ const verdict_headings: List<Text> = [
 
 pub fn verdict_table(survey: Survey) -> Text {
   var rows: List<List<Text>> = [verdict_headings]
-  for judge in survey.judges { rows.push(limit_cells(judge, survey.length())) }
+  for judge in survey.panel.judges { rows.push(limit_cells(judge, survey.length())) }
 
   (passed, failed, unknown) = (survey.tally(:passed), survey.tally(:failed), survey.tally(:unknown))
   unicode.format_table(rows, List.filled(verdict_headings.size, Align.right))

@@ -3,8 +3,9 @@
 import ./blocks { Block, Count, Located, Sample }
 import ./channel { Channel, Reading }
 import ./contents
-import ./judge { Judge, Verdict }
+import ./judge { Verdict }
 import ./limits { Limit }
+import ./panel { Panel }
 import ./peaks { Peak, Peaks }
 import ./sequence { Gap, Sequence }
 import ./timeline { Entry }
@@ -18,7 +19,7 @@ pub type Survey {
   sequence: Sequence = Sequence.new(),
   channels: List<Channel> = [],
   pub readonly peaks: List<Peaks> = [],
-  pub readonly judges: List<Judge>,
+  pub readonly panel: Panel,
   pub readonly gaps: List<Gap> = [],
   pub readonly frames: Int = 0,
 
@@ -44,7 +45,7 @@ pub fn Survey.of<E>(file: [u8], visit: fn(Row) fails E, limits: [Limit] = []) ->
   claim if succeeds { result.describes(file) }
 
   proof contents.only_whole_files_have_no_gaps(file)
-  var survey = Survey { judges: limits.map(limit => Judge.new(limit)) }, offset: Size = 0
+  var survey = Survey { panel: Panel.new(limits) }, offset: Size = 0
   spec var seen: [Located] = []
   while unpack.next_block(file, offset) is some(found) {
     invariant seen + contents.sound_blocks(file, offset) == contents.sound_blocks(file, 0)
@@ -101,7 +102,7 @@ pub fn Survey.length(self) -> Size? { @sequence.length }
 
 // How many limits got this verdict.
 pub fn Survey.tally(self, verdict: Verdict) -> Size {
-  @judges.count(judge => judge.verdict(@length()) == verdict)
+  @panel.judges.count(judge => judge.verdict(@length()) == verdict)
 }
 
 // Returns whether the block is part of the recording, and if so gets the channels ready for it.
@@ -188,10 +189,7 @@ fn Survey.read_sample(
   spec entries = timeline.partway(@recording, index, offset)
   reading = @channels[index].read(sample)
   @peaks[index].add(frame, reading)
-  for edit judge in @judges {
-    if judge.limit.channel == index + 1 { judge.add(frame, reading) }
-  }
-
+  if not @panel.judges.is_empty() { @panel.add(index + 1, frame, reading) }
   prove @has_followed(index, entries + [:sample(frame, sample)])
   reading
 }

@@ -44,7 +44,7 @@ test "every number of channels matches the model, with every status on each chan
 
 fn expect_judges(expected: Case, limits: [Limit]) {
   survey = Survey.of(expected.file, _ => {}, limits)
-  expect survey.judges.map(judge => Outcome.from_judge(judge, survey.length()))
+  expect survey.panel.judges.map(judge => Outcome.from_judge(judge, survey.length()))
     == limits.map(limit => expected.outcome_of(limit))
 }
 

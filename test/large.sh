@@ -20,6 +20,20 @@ awk 'BEGIN {
 "$PROGRAM" peaks large.arl | tr -s ' ' > table
 test "$(grep -c ' -5.000000 20V 1500 4.990000 20V 1499 249000 250 0 750 0$' table)" = 16
 
+# A limit for each channel and each 50 frames, which would take minutes if every sample went to
+# every limit. Each switch is one frame too blind for the odd channels. Each clip fails on 20V, and
+# is an allowed spell on 2V.
+awk 'BEGIN {
+  for (frame = 0; frame < 250000; frame += 50)
+    for (channel = 1; channel <= 16; channel++)
+      print "step", channel, -5, 4.99, frame, frame + 49, 3 - channel % 2
+}' > limits
+code=0
+"$PROGRAM" check large.arl limits > verdicts || code=$?
+test "$code" = 5
+grep -qx '76000 passed, 2000 failed, 2000 unknown.' verdicts
+test "$(grep -c 'fail  clipped low .*[13579]700$' verdicts)" = 2000
+
 "$PROGRAM" repack large.arl | cmp - large.arl
 ./arltool unpack < large.arl | ./arltool pack | cmp - large.arl
 
