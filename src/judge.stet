@@ -3,6 +3,9 @@
 import ./channel { Reading }
 import ./limits { Limit }
 import ./peaks { Peaks }
+import ./window
+
+part proofs/judge
 
 pub table Verdict | label: Str {
   passed          | "pass"
@@ -30,20 +33,36 @@ pub type Judge {
   pub readonly longest_spell: Int = 0,
 
   // The frames in `spell_start..next_frame` are the spell that's under way, if there are any.
-  spell_start: Int,
-  next_frame: Int,
+  spell_start: Int where 0 <= it,
+  next_frame: Int where 0 <= it,
 
   // The earliest reason to fail, and the earliest to be unknown.
   breach: Finding? = none,
   doubt: Finding? = none,
 }
+  claim if window.is_in_order(@peaks.added) { @has_right_frames() }
+  claim if window.is_in_order(@peaks.added) { @has_right_spell() }
+  claim if window.is_in_order(@peaks.added) {
+    window.is_longest_spell(@peaks.added, @longest_spell)
+  }
+  claim if window.is_in_order(@peaks.added) { @is_earliest(@breach, :failed) }
+  claim if window.is_in_order(@peaks.added) { @is_earliest(@doubt, :unknown) }
 
 pub fn Judge.new(limit: Limit) -> Judge {
+  claim result.limit == limit and result.peaks.added.is_empty()
+
   Judge { limit, spell_start: limit.first, next_frame: limit.first }
 }
 
 // Readings have to be added in the order of their frames.
 pub fn Judge.add(edit self, frame: Size, reading: Reading) {
+  claim @limit == old @limit
+  claim if @limit.overlaps(frame, frame) {
+    @peaks.added == old @peaks.added + [(frame, reading)]
+  } else {
+    identical(self, old self)
+  }
+
   if not @limit.overlaps(frame, frame) { return }
 
   @peaks.add(frame, reading)
@@ -71,6 +90,11 @@ pub fn Judge.add(edit self, frame: Size, reading: Reading) {
       }
     }
   }
+
+  proof if window.is_in_order(@peaks.added) {
+    longest_spell_grows(old @peaks.added, (frame, reading), @spell_start, old @longest_spell)
+    only_the_latest_spell_grows(old @peaks.added, (frame, reading), @spell_start, @limit.blind)
+  }
 }
 
 fn breach_of(limit: Limit, reading: Reading) -> Reason? {
@@ -86,6 +110,11 @@ fn breach_of(limit: Limit, reading: Reading) -> Reason? {
 // Returns none if the limit passes. `length` is the recording's, in frames, including lost ones.
 // It's none if the recording lacks its last block.
 pub fn Judge.finding(self, length: Size?) -> Finding? {
+  claim if window.is_in_order(@peaks.added)
+      and (length is not some(frames) or window.frame_after(@peaks.added) <= frames) {
+    window.is_right(result, @limit, @peaks.added, length)
+  }
+
   if @breach is not none { return @breach }
 
   is_covered = match @limit.last {

@@ -15,7 +15,7 @@ pub data Limit {
   first: Size,
   last: Last,
   blind: Size,
-}
+} where last is not :frame(frame) or first <= frame
 
 // Whether any of a recording's frames in `first..=last` is inside the window.
 pub fn Limit.overlaps(self, first: Int, last: Int) -> Bool {
@@ -65,20 +65,18 @@ fn fields_of(line: [u8]) -> List<[u8]> {
 }
 
 fn parse_limit(fields: [[u8]]) -> Limit {
-  [name, channel, low, high, first, last, blind] = fields else fail Problem.field_count
-  limit = Limit {
-    name: parse_name(name),
-    channel: ChannelNumber.of(parse_number(channel)) else fail Problem.bad_channel,
-    low: parse_microvolts(low) else fail Problem.bad_volts,
-    high: parse_microvolts(high) else fail Problem.bad_volts,
-    first: parse_number(first),
-    last: if last == "end" { :end } else { :frame(parse_number(last)) },
-    blind: parse_number(blind),
-  }
+  if fields.size != 7 { fail Problem.field_count }
+  name = parse_name(fields[0])
+  channel = ChannelNumber.of(parse_number(fields[1])) else fail Problem.bad_channel
+  low = parse_microvolts(fields[2]) else fail Problem.bad_volts
+  high = parse_microvolts(fields[3]) else fail Problem.bad_volts
+  first = parse_number(fields[4])
+  last: Last = if fields[5] == "end" { :end } else { :frame(parse_number(fields[5])) }
+  blind = parse_number(fields[6])
 
-  if limit.low > limit.high { fail Problem.low_above_high }
-  if limit.last is :frame(frame) and limit.first > frame { fail Problem.first_above_last }
-  limit
+  if low > high { fail Problem.low_above_high }
+  if last is :frame(frame) and first > frame { fail Problem.first_above_last }
+  Limit { name, channel, low, high, first, last, blind }
 }
 
 fn parse_name(field: [u8]) -> Text {
