@@ -60,6 +60,20 @@ pub spec fn recording_in(file: [u8]) -> [Located] { without_strays(sound_blocks(
 
 pub spec fn frames_in(recording: [Located]) -> Int { recording.sum(found => found.block.frames()) }
 
+// The number of the frame that would come next, so this counts lost frames too.
+pub spec fn frame_after(recording: [Located]) -> Int {
+  if recording.last() is some(last) { last.block.number * 64 + last.block.frames() } else { 0 }
+}
+
+// Whether `length` is the recording's, or is none because its last block never came.
+pub spec fn has_length(recording: [Located], length: Size?) -> Bool {
+  if recording.last() is some(last) and not is_full(last.block) {
+    length is some(frames) and frames == frame_after(recording)
+  } else {
+    length is none
+  }
+}
+
 // Whether any byte or block is missing between `earlier` and `found`.
 pub spec fn is_after_damage(earlier: [Located], found: Located) -> Bool {
   found.start != end_of(earlier) or found.block.number != number_after(earlier)

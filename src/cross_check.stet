@@ -38,6 +38,7 @@ spec fn packer_agrees(file: [u8], sound: [Located]) -> Bool {
 pub fn check(file: [u8]) -> Checked {
   spec sound = contents.sound_blocks(file, 0)
   claim if succeeds { result.survey.describes(file) }
+  claim if succeeds { result.survey.panel.limits.is_empty() }
 
   // Repacking a healthy file restores its bytes.
   claim if succeeds and result.survey.is_healthy() { result.repacked == file }

@@ -106,6 +106,7 @@ fn print_repacked(file: [u8]) -> Survey {
 fn print_verdicts(file: [u8], to_judge: [Limit]) -> Survey {
   claim before io.with_stdout(_) { cross_check.check(file) returned _ }
   claim if succeeds { result.describes(file) }
+  claim if succeeds { result.panel.limits == to_judge }
   claim if succeeds { io.printed() == report.verdict_table(result).bytes }
 
   _ = check_and_report(file)
@@ -126,6 +127,12 @@ fn run(command: Command) -> Survey {
     }
   }
 
+  claim if succeeds and command is :check(_, _) {
+    io.printed() == report.verdict_table(result).bytes
+      and any read_limits returned to_judge { result.panel.limits == to_judge }
+  }
+
+  claim before read_file(_) { command is not :check(_, _) or read_limits returned _ }
   claim if succeeds and command is not :check(_, _) { result.panel.judges.is_empty() }
 
   match command {

@@ -43,6 +43,7 @@ pub fn Sequence.place(edit self, found: Located) -> Placement {
       and @end == found.end
       and @next_number == block.number + 1
       and @has_ended() == (block.samples.size < 64 * block.setup.channels)
+      and if @length is some(frames) { frames == block.number * 64 + block.frames() }
   }
 
   if @is_stray(found.block) { return :stray }

@@ -10,6 +10,7 @@ import ./peaks { Peak, Peaks }
 import ./sequence { Gap, Sequence }
 import ./timeline { Entry }
 import ./unpack
+import ./window
 
 // One sample, and what was made of it. Channels count from 1.
 pub data Row { frame: Size, channel: Int, count: Count, reading: Reading }
@@ -34,6 +35,11 @@ pub type Survey {
   claim @peaks.size == @channels.size
   claim @channels.size == (@sequence.setup?.channels else 0)
   claim every channel in @channels { @sequence.setup?.settling == channel.settling }
+  claim contents.has_length(@recording, @sequence.length)
+  claim every judge in @panel.judges {
+    judge.peaks.added
+      == window.inside(judge.limit, @peaks.get(judge.limit.channel - 1)?.added else [])
+  }
 
 // Calls `visit` with every sample of the recording, in order.
 pub fn Survey.of<E>(file: [u8], visit: fn(Row) fails E, limits: [Limit] = []) -> Survey {
@@ -43,6 +49,7 @@ pub fn Survey.of<E>(file: [u8], visit: fn(Row) fails E, limits: [Limit] = []) ->
   }
 
   claim if succeeds { result.describes(file) }
+  claim if succeeds { result.panel.limits == limits }
 
   proof contents.only_whole_files_have_no_gaps(file)
   var survey = Survey { panel: Panel.new(limits) }, offset: Size = 0
@@ -50,6 +57,7 @@ pub fn Survey.of<E>(file: [u8], visit: fn(Row) fails E, limits: [Limit] = []) ->
   while unpack.next_block(file, offset) is some(found) {
     invariant seen + contents.sound_blocks(file, offset) == contents.sound_blocks(file, 0)
     invariant survey.recording == contents.without_strays(seen)
+    invariant survey.panel.limits == limits
     invariant survey.gaps == contents.gaps_among(survey.recording)
     invariant survey.is_up_to_date() and survey.frames == contents.frames_in(survey.recording)
 
@@ -67,6 +75,7 @@ pub spec fn Survey.describes(self, file: [u8]) -> Bool {
   recording = contents.recording_in(file)
   @gaps == contents.gaps_in(recording, file.size)
     and @frames == contents.frames_in(recording)
+    and contents.has_length(recording, @length())
     and @peaks.size == (recording.last()?.block.setup.channels else 0)
     and (every index, peaks in @peaks {
       recording.last() is some(last)
@@ -111,6 +120,7 @@ fn Survey.admit(edit self, found: Located) -> Bool {
   claim if result { @is_at(0, 0) } else { identical(self, old self) }
   claim if result { @sequence.setup == found.block.setup }
   claim @frames == old @frames
+  claim @panel.limits == old @panel.limits
   claim result == contents.continues(old @recording, found.block)
   claim @recording == if result { old @recording + [found] } else { old @recording }
   claim if old @gaps == contents.gaps_among(old @recording) {
@@ -147,6 +157,7 @@ fn Survey.admit(edit self, found: Located) -> Bool {
 fn Survey.read_block<E>(edit self, block: Block, visit: fn(Row) fails E) {
   require @sequence.setup == block.setup
   proved require @recording.last()?.block == block and block.has_whole_frames() and @is_at(0, 0)
+  claim @panel.limits == old @panel.limits
   claim @recording == old @recording and @gaps == old @gaps
   claim if succeeds { @is_up_to_date() and @frames == old @frames + block.frames() }
 
@@ -184,6 +195,7 @@ fn Survey.read_sample(
   proved require timeline.partway(@recording, index, offset + 1)
     == timeline.partway(@recording, index, offset) + [:sample(frame, sample)]
   claim @is_at(offset, index + 1)
+  claim @panel.limits == old @panel.limits
   claim @recording == old @recording and @gaps == old @gaps and @frames == old @frames
 
   spec entries = timeline.partway(@recording, index, offset)

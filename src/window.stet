@@ -29,6 +29,21 @@ pub spec fn reading_at(readings: [(Size, Reading)], frame: Int) -> Reading? {
   if last.0 == frame { last.1 } else { reading_at(readings[..readings.size - 1], frame) }
 }
 
+// A recording has no readings past its end, so its length makes no difference here.
+pub spec fn inside(limit: Limit, readings: [(Size, Reading)]) -> [(Size, Reading)] {
+  last = readings.last() else return []
+  earlier = inside(limit, readings[..readings.size - 1])
+  if has_frame(limit, none, last.0) { earlier + [last] } else { earlier }
+}
+
+pub proof fn inside_keeps_order(limit: Limit, readings: [(Size, Reading)]) {
+  require is_in_order(readings)
+  claim is_in_order(inside(limit, readings))
+  claim frame_after(inside(limit, readings)) <= frame_after(readings)
+
+  if not readings.is_empty() { inside_keeps_order(limit, readings[..readings.size - 1]) }
+}
+
 // From here on, `seen` is the readings of a limit's channel that are inside its window.
 
 pub spec fn has_measurement(seen: [(Size, Reading)]) -> Bool {
