@@ -230,3 +230,20 @@ pub proof fn peaks_are_the_true_extremes(survey: Survey, file: [u8], index: Size
     peak.value,
   )
 }
+
+// What `check` promises: each limit has the finding and the longest spell that its window calls
+// for.
+pub proof fn verdicts_are_right(survey: Survey, file: [u8], at: Size) {
+  require survey.describes(file), at < survey.panel.judges.size
+
+  spec judge = survey.panel.judges[at]
+  spec readings = survey.peaks.get(judge.limit.channel - 1)?.added else []
+  spec seen = window.inside(judge.limit, readings)
+  claim window.is_right(judge.finding(survey.length()), judge.limit, seen, survey.length())
+  claim window.is_longest_spell(seen, judge.longest_spell)
+
+  settling = contents.recording_in(file).last()?.block.setup.settling else 0
+  contents.recordings_are_regular(file)
+  timeline.readings_are_in_order(contents.sound_blocks(file, 0), judge.limit.channel - 1, settling)
+  window.inside_keeps_order(judge.limit, readings)
+}

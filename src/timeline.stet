@@ -3,6 +3,7 @@
 import ./blocks { Block, Located, Marker, Range, Sample }
 import ./channel { Event, Reading, Value }
 import ./contents
+import ./window
 
 part proofs/timeline
 
@@ -136,4 +137,26 @@ pub proof fn measured_readings_are_true(entries: [Entry], settling: u8, frame: S
     measured_readings_are_true(earlier, settling, frame, value)
     latest_reading_is_true(entries, settling, value)
   }
+}
+
+pub proof fn readings_are_in_order(sound: [Located], index: Size, settling: u8) {
+  spec recording = contents.without_strays(sound)
+
+  require contents.is_regular(recording)
+
+  claim is_in_order_before(of(recording, index), settling, contents.frame_after(recording))
+
+  if sound.last() is some(last) {
+    earlier = contents.without_strays(sound[..sound.size - 1])
+    readings_are_in_order(sound[..sound.size - 1], index, settling)
+    if contents.continues(earlier, last.block) {
+      before = of(earlier, index) + damage_before(earlier, last)
+      block_keeps_order(before, last.block, index, last.block.frames(), settling)
+    }
+  }
+}
+
+pub spec fn is_in_order_before(entries: [Entry], settling: u8, frame: Int) -> Bool {
+  window.is_in_order(readings(entries, settling))
+    and window.frame_after(readings(entries, settling)) <= frame
 }

@@ -23,6 +23,7 @@ pub spec fn is_in_order(readings: [(Size, Reading)]) -> Bool {
 }
 
 pub spec fn reading_at(readings: [(Size, Reading)], frame: Int) -> Reading? {
+  claim if result is some(:measured(_)) { has_measurement(readings) }
   claim if result is not none and is_in_order(readings) { 0 <= frame < frame_after(readings) }
 
   last = readings.last() else return none
@@ -113,4 +114,26 @@ pub spec fn is_right(
         }
       }
     }
+}
+
+// The harm that a false pass would do: some frame was out of limits, or went unseen for too long.
+pub proof fn a_pass_is_earned(limit: Limit, seen: [(Size, Reading)], length: Size?, frame: Size) {
+  require is_in_order(seen),
+    is_right(none, limit, seen, length),
+    not is_blind(seen, limit.first - 1)
+  require has_frame(limit, length, frame)
+  decreases frame
+  claim has_measurement(seen)
+  claim is_blind(seen, frame)
+    or (reading_at(seen, frame) is some(:measured(value))
+      and limit.low <= value.microvolts <= limit.high)
+  claim not is_blind_for(seen, frame, limit.blind + 1)
+
+  allowed = if has_measurement(seen) { limit.blind } else { 0 }
+  prove not gives(limit, seen, allowed, frame, :above)
+    and not gives(limit, seen, allowed, frame, :below)
+  prove not gives(limit, seen, allowed, frame, :missing)
+    and not gives(limit, seen, allowed, frame, :no_range)
+  prove not gives(limit, seen, allowed, frame, :blind)
+  if frame > limit.first { a_pass_is_earned(limit, seen, length, frame - 1) }
 }

@@ -59,3 +59,16 @@ proof fn latest_reading_is_true(entries: [Entry], settling: u8, value: Value) {
     marker_is_the_latest(entries, marker)
   }
 }
+
+proof fn block_keeps_order(before: [Entry], block: Block, index: Size, frames: Size, settling: u8) {
+  require is_in_order_before(before, settling, block.number * 64)
+  claim is_in_order_before(
+    before + in_block(block, index, frames),
+    settling,
+    block.number * 64 + frames,
+  )
+
+  if frames > 0 {
+    block_keeps_order(before, block, index, frames - 1, settling)
+  }
+}
