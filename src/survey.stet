@@ -242,6 +242,14 @@ pub proof fn verdicts_are_right(survey: Survey, file: [u8], at: Size) {
   claim window.is_right(judge.finding(survey.length()), judge.limit, seen, survey.length())
   claim window.is_longest_spell(seen, judge.longest_spell)
 
+  // A limit that passes meets the conditions of `window.a_pass_is_earned`.
+  claim (judge.verdict(survey.length()) == :passed) == (judge.finding(survey.length()) is none)
+  claim window.is_in_order(seen) and not window.is_blind(seen, judge.limit.first - 1)
+
+  // No breach is missed or excused, and nothing else fails a limit.
+  claim (judge.verdict(survey.length()) == :failed)
+    == any frame: Int { window.is_beyond(judge.limit, seen, frame) }
+
   settling = contents.recording_in(file).last()?.block.setup.settling else 0
   contents.recordings_are_regular(file)
   timeline.readings_are_in_order(contents.sound_blocks(file, 0), judge.limit.channel - 1, settling)

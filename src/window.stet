@@ -116,6 +116,13 @@ pub spec fn is_right(
     }
 }
 
+// Whether a settled sample with a known range shows the signal beyond the limit.
+pub spec fn is_beyond(limit: Limit, seen: [(Size, Reading)], frame: Int) -> Bool {
+  reading = reading_at(seen, frame) else return false
+  (reading is :measured(least) | :clipped_high(some(least)) and least.microvolts > limit.high)
+    or (reading is :measured(most) | :clipped_low(some(most)) and most.microvolts < limit.low)
+}
+
 // The harm that a false pass would do: some frame was out of limits, or went unseen for too long.
 pub proof fn a_pass_is_earned(limit: Limit, seen: [(Size, Reading)], length: Size?, frame: Size) {
   require is_in_order(seen),
