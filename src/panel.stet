@@ -56,14 +56,12 @@ pub fn Panel.add(edit self, channel: ChannelNumber, frame: Size, reading: Readin
 
   shift = frame / shift_frames
   if shift != @shift {
-    prove @judges.map(judge => judge.limit) == @limits
     @on_duty = roster(@judges, shift * shift_frames)
     @shift = shift
   }
 
   listed = @on_duty[channel - 1]
   for done, at in listed {
-    invariant every other, judge in @judges { judge.limit == @limits[other] }
     invariant every other, judge in @judges {
       judge.peaks.added
         == if listed[..done].has(other) and window.has_frame(judge.limit, none, frame) {
@@ -83,6 +81,7 @@ fn roster(judges: [Judge], first_frame: Size) -> List<List<Size>> {
 
   var on_duty = List.filled(max_channels, List<Size>())
   for at, judge in judges {
+    // Positions are added in order, so no judge is listed twice.
     invariant is_roster(on_duty, limits[..at], first_frame)
 
     if judge.limit.overlaps(first_frame, first_frame + shift_frames - 1) {

@@ -57,7 +57,6 @@ pub fn Survey.of<E>(file: [u8], visit: fn(Row) fails E, limits: [Limit] = []) ->
   while unpack.next_block(file, offset) is some(found) {
     invariant seen + contents.sound_blocks(file, offset) == contents.sound_blocks(file, 0)
     invariant survey.recording == contents.without_strays(seen)
-    invariant survey.panel.limits == limits
     invariant survey.gaps == contents.gaps_among(survey.recording)
     invariant survey.is_up_to_date() and survey.frames == contents.frames_in(survey.recording)
 

@@ -136,11 +136,5 @@ pub proof fn a_pass_is_earned(limit: Limit, seen: [(Size, Reading)], length: Siz
       and limit.low <= value.microvolts <= limit.high)
   claim not is_blind_for(seen, frame, limit.blind + 1)
 
-  allowed = if has_measurement(seen) { limit.blind } else { 0 }
-  prove not gives(limit, seen, allowed, frame, :above)
-    and not gives(limit, seen, allowed, frame, :below)
-  prove not gives(limit, seen, allowed, frame, :missing)
-    and not gives(limit, seen, allowed, frame, :no_range)
-  prove not gives(limit, seen, allowed, frame, :blind)
   if frame > limit.first { a_pass_is_earned(limit, seen, length, frame - 1) }
 }

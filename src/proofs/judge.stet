@@ -52,15 +52,6 @@ proof fn longest_spell_grows(
   require is_latest_spell(seen, spell_start), window.is_longest_spell(earlier, longest)
 
   claim window.is_longest_spell(seen, frames)
-
-  prove every start: Int {
-    if window.is_blind_for(earlier, start, longest) { window.is_blind_for(seen, start, longest) }
-  }
-
-  prove every start: Int { not window.is_blind_for(seen, start, frames + 1) } by {
-    prove not window.is_blind_for(earlier, start, longest + 1)
-    prove if window.is_blind(seen, start + frames) { start + frames <= latest.0 }
-  }
 }
 
 proof fn only_the_latest_spell_grows(
@@ -77,8 +68,5 @@ proof fn only_the_latest_spell_grows(
     window.starts_long_spell(seen, start, allowed)
       == (window.starts_long_spell(earlier, start, allowed)
         or (start == spell_start and start + allowed <= latest.0))
-  } by {
-    prove if window.is_blind(seen, start + allowed) { start + allowed <= latest.0 }
-    prove if window.is_blind(earlier, start + allowed) { start + allowed < latest.0 }
   }
 }
