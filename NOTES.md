@@ -1,7 +1,7 @@
 # Notes
 
 ## Open questions
-None.
+- **Should `--settling` be able to shorten a file's settling time?** The ticket says that the first N samples haven't settled, and not that later ones have. FORMAT.md calls the samples in the file's own time unsettled, and rule 3 keeps those out of the peaks. So the longer of the two times applies, and an N below the file's changes nothing, with no message. The alternative is for N to replace the file's time, but then `--settling 0` would show README.md's overshoot of 1.901 V as a maximum.
 
 ## Rules that must always hold
 1. Raw counts agree exactly with the old unpacker, in damaged files too.
@@ -17,10 +17,13 @@ None.
 11. The two unpackers stay separate, so that each checks the other.
 12. A limit passes only if its window has a measurement, and every frame there is measured within the limits or in an allowed spell.
 13. A limit fails exactly when a settled sample with a known range shows the signal beyond it.
+14. Without `--settling`, the settling time is the file's own.
+15. With `--settling N`, none of the first N samples after a switch is shown as a measurement or fails a limit.
+16. Given the same file and N, `peaks`, `samples` and `check` agree about every sample.
 
 ## Other rules
 - FORMAT.md is the logger's format.
-- Each file gives its settling time, in samples. The count starts with the sample that follows the marker.
+- Each file gives its settling time, in samples. `--settling N` raises it to N on every channel, and never lowers it. The count starts with the sample that follows the marker.
 - A channel's first marker, in the file or after damage, is a switch.
 - A channel with no first marker isn't damage. Its samples have no range until it gets one.
 - A marker that repeats the range in force sets the zero correction, and neither starts nor ends settling.
@@ -28,7 +31,7 @@ None.
 - Each sample has one status: no range if that applies, or else clipped, or else unsettled, or else measured. `samples` gives volts only for a measured one.
 - Of equal peaks, the earliest is shown. A channel with nothing measured shows `-`.
 - Any skipped byte is damage, and makes every channel forget its range, even if no frame was lost.
-- Blocks are judged in the file's order, even where one misplaced block costs the rest. The first sound block says which recording a file holds. A block is skipped as damage if it has another run number, channel count or settling time, if its number isn't above the last accepted one's, or if it comes after the recording's last block.
+- Blocks are judged in the file's order, even where one misplaced block costs the rest. The first sound block says which recording a file holds. A block is skipped as damage if it has another run number, channel count or settling time, if its number isn't above the last accepted one's, or if it comes after the recording's last block. That goes by the settling time in its header, whatever `--settling` says.
 - Frames keep their original numbers after damage. An empty file is damaged, since it has no last block.
 - A settled sample that's clipped high can only fail HIGH, and one that's clipped low only LOW. Either is part of a spell, whether or not it fails.
 - A missing frame or a sample with no range ends a spell. Skipped bytes alone don't, if no frame was lost and the next sample states its range.
