@@ -58,6 +58,12 @@ pub spec fn without_strays(sound: [Located]) -> [Located] {
 // The blocks that are left of a file's recording.
 pub spec fn recording_in(file: [u8]) -> [Located] { without_strays(sound_blocks(file, 0)) }
 
+// A recording's own settling time, unless a longer one was asked for.
+pub spec fn settling_of(recording: [Located], min_settling: u8) -> u8 {
+  own = recording.last()?.block.setup.settling else 0
+  if min_settling > own { min_settling } else { own }
+}
+
 pub spec fn frames_in(recording: [Located]) -> Int { recording.sum(found => found.block.frames()) }
 
 // The number of the frame that would come next, so this counts lost frames too.

@@ -46,25 +46,32 @@ fn damaged(block: Block, fate: Fate) -> List<u8> {
   }
 }
 
+fn has_switch_in_last(samples: [Sample], how_many: u8) -> Bool {
+  for at in max(samples.size - how_many, 0)..samples.size {
+    stated = samples[at].marker else continue
+    before = samples[..at].filter_map(sample => sample.marker).last()
+    if before?.range != stated.range { return true }
+  }
+
+  false
+}
+
 // The model, which looks back over a channel's samples since the last damage. The last of them is
 // the one to judge.
-fn model_reading(samples: [Sample], settling: u8) -> Reading {
+fn model_reading(samples: [Sample], settling: u8, min_settling: u8) -> Reading {
   marker = samples.filter_map(sample => sample.marker).last() else return :no_range
   count = Int(samples[samples.size - 1].count)
   step = 10.pow(Int(marker.range) + 1)
   var settled: Value? = Value { microvolts: (count - marker.zero) * step, range: marker.range }
-  for at in max(samples.size - settling, 0)..samples.size {
-    stated = samples[at].marker else continue
-    before = samples[..at].filter_map(sample => sample.marker).last()
-    if before?.range != stated.range { settled = none }
-  }
+  if has_switch_in_last(samples, settling) { settled = none }
+  if has_switch_in_last(samples, min_settling) { settled = none }
 
   if count == 2047 { return :clipped_high(settled) }
   if count == -2047 { return :clipped_low(settled) }
   if settled is some(value) { :measured(value) } else { :unsettled }
 }
 
-fn model_rows(original: [Block], fates: [Fate]) -> List<Row> {
+fn model_rows(original: [Block], fates: [Fate], min_settling: u8) -> List<Row> {
   setup = original[0].setup
   var rows = List<Row>(), since_damage = List.filled(setup.channels, List<Sample>())
   for number, block in original {
@@ -78,7 +85,7 @@ fn model_rows(original: [Block], fates: [Fate]) -> List<Row> {
     for at, sample in block.samples {
       index = at % setup.channels
       since_damage[index].push(sample)
-      reading = model_reading(since_damage[index], setup.settling)
+      reading = model_reading(since_damage[index], setup.settling, min_settling)
       frame = number * 64 + at / setup.channels
       rows.push(Row { frame, channel: index + 1, count: sample.count, reading })
     }
@@ -118,9 +125,10 @@ fn model_gaps(original: [Block], fates: [Fate]) -> List<Gap> {
   gaps
 }
 
-// A file, and what should be found in it.
+// A file, and what should be found in it if `min_settling` is asked for.
 pub data Case {
   file: List<u8>,
+  min_settling: u8,
   channels: Size,
   rows: List<Row>,
   gaps: List<Gap>,
@@ -128,7 +136,7 @@ pub data Case {
   length: Size?,
 }
 
-pub fn Case.of(original: [Block], chosen_fates: [Fate]) -> Case {
+pub fn Case.of(original: [Block], chosen_fates: [Fate], min_settling: u8 = 0) -> Case {
   var fates = copy chosen_fates[..original.size], file = List<u8>()
   for number, block in original {
     // The first sound block says which run the file is, as a test in survey.tests shows.
@@ -139,8 +147,9 @@ pub fn Case.of(original: [Block], chosen_fates: [Fate]) -> Case {
 
   Case {
     file,
+    min_settling,
     channels: if fates.all(is_lost) { 0 } else { original[0].setup.channels },
-    rows: model_rows(original, fates),
+    rows: model_rows(original, fates, min_settling),
     gaps: model_gaps(original, fates),
     is_healthy: fates.all(fate => fate is :kept | :also_kept),
     length: if is_lost(fates[fates.size - 1]) {

@@ -17,6 +17,7 @@ pub data Row { frame: Size, channel: Int, count: Count, reading: Reading }
 
 // There are no channels until a block has been accepted.
 pub type Survey {
+  pub readonly min_settling: u8,
   sequence: Sequence = Sequence.new(),
   channels: List<Channel> = [],
   pub readonly peaks: List<Peaks> = [],
@@ -34,25 +35,35 @@ pub type Survey {
     == (@recording.last() is some(last) and not contents.is_full(last.block))
   claim @peaks.size == @channels.size
   claim @channels.size == (@sequence.setup?.channels else 0)
-  claim every channel in @channels { @sequence.setup?.settling == channel.settling }
+  claim every channel in @channels {
+    channel.settling == contents.settling_of(@recording, @min_settling)
+  }
   claim contents.has_length(@recording, @sequence.length)
   claim every judge in @panel.judges {
     judge.peaks.added
       == window.inside(judge.limit, @peaks.get(judge.limit.channel - 1)?.added else [])
   }
 
-// Calls `visit` with every sample of the recording, in order.
-pub fn Survey.of<E>(file: [u8], visit: fn(Row) fails E, limits: [Limit] = []) -> Survey {
+// Calls `visit` with every sample of the recording, in order. Each channel settles for
+// `min_settling` samples, or for the file's own settling time if that's longer.
+pub fn Survey.of<E>(
+  file: [u8],
+  visit: fn(Row) fails E,
+  limits: [Limit] = [],
+  min_settling: u8 = 0,
+) -> Survey {
   // A file is only healthy if its recording's last block was read, and nothing came after that.
   claim if succeeds and result.is_healthy() {
     result.sequence.has_ended() and result.sequence.end == file.size
   }
 
   claim if succeeds { result.describes(file) }
-  claim if succeeds { result.panel.limits == limits }
+  claim if succeeds {
+    result.panel.limits == limits and result.min_settling == min_settling
+  }
 
   proof contents.only_whole_files_have_no_gaps(file)
-  var survey = Survey { panel: Panel.new(limits) }, offset: Size = 0
+  var survey = Survey { min_settling, panel: Panel.new(limits) }, offset: Size = 0
   spec var seen: [Located] = []
   while unpack.next_block(file, offset) is some(found) {
     invariant seen + contents.sound_blocks(file, offset) == contents.sound_blocks(file, 0)
@@ -72,14 +83,13 @@ pub fn Survey.of<E>(file: [u8], visit: fn(Row) fails E, limits: [Limit] = []) ->
 // Whether this is the right survey of `file`.
 pub spec fn Survey.describes(self, file: [u8]) -> Bool {
   recording = contents.recording_in(file)
+  settling = contents.settling_of(recording, @min_settling)
   @gaps == contents.gaps_in(recording, file.size)
     and @frames == contents.frames_in(recording)
     and contents.has_length(recording, @length())
     and @peaks.size == (recording.last()?.block.setup.channels else 0)
     and (every index, peaks in @peaks {
-      recording.last() is some(last)
-        and peaks.added
-          == timeline.readings(timeline.of(recording, index), last.block.setup.settling)
+      peaks.added == timeline.readings(timeline.of(recording, index), settling)
     })
     and @is_healthy() == contents.is_whole(contents.sound_blocks(file, 0), file.size)
 }
@@ -119,7 +129,7 @@ fn Survey.admit(edit self, found: Located) -> Bool {
   claim if result { @is_at(0, 0) } else { identical(self, old self) }
   claim if result { @sequence.setup == found.block.setup }
   claim @frames == old @frames
-  claim @panel.limits == old @panel.limits
+  claim @panel.limits == old @panel.limits and @min_settling == old @min_settling
   claim result == contents.continues(old @recording, found.block)
   claim @recording == if result { old @recording + [found] } else { old @recording }
   claim if old @gaps == contents.gaps_among(old @recording) {
@@ -146,7 +156,7 @@ fn Survey.admit(edit self, found: Located) -> Bool {
   @recording = proof_only(@recording + [found])
   if @channels.is_empty() {
     setup = found.block.setup
-    @channels = List.filled(setup.channels, Channel.new(setup.settling))
+    @channels = List.filled(setup.channels, Channel.new(max(setup.settling, @min_settling)))
     @peaks = List.filled(setup.channels, Peaks.new())
   }
 
@@ -156,7 +166,7 @@ fn Survey.admit(edit self, found: Located) -> Bool {
 fn Survey.read_block<E>(edit self, block: Block, visit: fn(Row) fails E) {
   require @sequence.setup == block.setup
   proved require @recording.last()?.block == block and block.has_whole_frames() and @is_at(0, 0)
-  claim @panel.limits == old @panel.limits
+  claim @panel.limits == old @panel.limits and @min_settling == old @min_settling
   claim @recording == old @recording and @gaps == old @gaps
   claim if succeeds { @is_up_to_date() and @frames == old @frames + block.frames() }
 
@@ -194,7 +204,7 @@ fn Survey.read_sample(
   proved require timeline.partway(@recording, index, offset + 1)
     == timeline.partway(@recording, index, offset) + [:sample(frame, sample)]
   claim @is_at(offset, index + 1)
-  claim @panel.limits == old @panel.limits
+  claim @panel.limits == old @panel.limits and @min_settling == old @min_settling
   claim @recording == old @recording and @gaps == old @gaps and @frames == old @frames
 
   spec entries = timeline.partway(@recording, index, offset)
@@ -211,7 +221,7 @@ pub proof fn peaks_are_the_true_extremes(survey: Survey, file: [u8], index: Size
   require survey.describes(file), index < survey.peaks.size
 
   spec recording = contents.recording_in(file)
-  spec settling = recording.last()?.block.setup.settling else 0
+  spec settling = contents.settling_of(recording, survey.min_settling)
   spec is_true =
     timeline.has_measurement(timeline.of(recording, index), settling, peak.frame, peak.value)
   spec peaks = survey.peaks[index]
@@ -249,7 +259,7 @@ pub proof fn verdicts_are_right(survey: Survey, file: [u8], at: Size) {
   claim (judge.verdict(survey.length()) == :failed)
     == any frame: Int { window.is_beyond(judge.limit, seen, frame) }
 
-  settling = contents.recording_in(file).last()?.block.setup.settling else 0
+  settling = contents.settling_of(contents.recording_in(file), survey.min_settling)
   contents.recordings_are_regular(file)
   timeline.readings_are_in_order(contents.sound_blocks(file, 0), judge.limit.channel - 1, settling)
   window.inside_keeps_order(judge.limit, readings)

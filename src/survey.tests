@@ -13,7 +13,7 @@ fn expect_peaks(peaks: Peaks, rows: [Row]) {
 
 fn expect_survey(expected: Case) {
   var rows = List<Row>()
-  survey = Survey.of(expected.file, row => rows.push(row))
+  survey = Survey.of(expected.file, row => rows.push(row), min_settling: expected.min_settling)
   expect rows == expected.rows
   expect survey.frames == expected.frames()
   expect survey.gaps == expected.gaps
@@ -43,7 +43,7 @@ test "every number of channels matches the model, with every status on each chan
 }
 
 fn expect_judges(expected: Case, limits: [Limit]) {
-  survey = Survey.of(expected.file, _ => {}, limits)
+  survey = Survey.of(expected.file, _ => {}, limits, expected.min_settling)
   expect survey.panel.judges.map(judge => Outcome.from_judge(judge, survey.length()))
     == limits.map(limit => expected.outcome_of(limit))
 }
@@ -62,6 +62,27 @@ test "limits are judged as the model judges them, whatever happens to the blocks
 test "so are windows at the edges of blocks" {
   expected = Case.of(eventful(3), each(every_fate, List.filled(8, Fate.kept)))
   expect_judges(expected, edge_limits(3) + edge_limits(1) + edge_limits(4))
+}
+
+test "a survey with any settling time matches the model, whatever happens to the blocks" (
+  setup: Setup,
+  min_settling: u8,
+  special: List<(u16, Sample)>,
+  fates: [Fate; 5],
+  sketches: [Sketch; 8],
+) {
+  expected = Case.of(recording(Setup { ..setup, run: 1 }, 300, special), fates, min_settling)
+  expect_survey(expected)
+  expect_judges(expected, sketches.map(sketch => sketch.limit(setup.channels)))
+}
+
+// The file's own time is 2. Its sixth and seventh samples on a range clip, and it switches
+// after 23.
+test "so does one whose settling time ends near the file's own, a clip or the next switch" {
+  min_settling = u8(each(1, 2, 3, 5, 6, 7, 22, 23, 255))
+  expected = Case.of(eventful(3), each(every_fate, List.filled(8, Fate.kept)), min_settling)
+  expect_survey(expected)
+  expect_judges(expected, edge_limits(3))
 }
 
 const pair = Setup { run: 1, channels: 2, settling: 1 }
@@ -93,4 +114,17 @@ test "the first sound block says which run the file is" {
   other = recording(Setup { ..pair, run: 2, channels: 3 }, 64, [])
   survey = Survey.of(packed([other[0]] + recording(pair, 200, [])), _ => {})
   expect survey.frames == 64 and survey.peaks.size == 3 and not survey.is_healthy()
+}
+
+test "the longest settling time runs on across blocks, and then ends" {
+  survey = Survey.of(packed(recording(pair, 256, [])), _ => {}, min_settling: 255)
+  peaks = survey.peaks[each(0, 1)]
+  expect peaks.unsettled == 255 and peaks.measured == 1 and peaks.maximum?.frame == 255
+}
+
+test "a block with another settling time is damage, even if a longer one is asked for" {
+  other = recording(Setup { ..pair, settling: 2 }, 70, [])
+  file = packed([recording(pair, 70, [])[0], other[1]])
+  survey = Survey.of(file, _ => {}, min_settling: 9)
+  expect survey.frames == 64 and not survey.is_healthy()
 }
