@@ -24,6 +24,7 @@
 ## Other rules
 - FORMAT.md is the logger's format.
 - Each file gives its settling time, in samples. `--settling N` raises it to N on every channel, and never lowers it. The count starts with the sample that follows the marker.
+- `--settling` has to follow the command's name, and is refused if it's given twice. N is decimal, may have a sign or leading zeros, and may be joined on, as in `--settling=4`.
 - A channel's first marker, in the file or after damage, is a switch.
 - A channel with no first marker isn't damage. Its samples have no range until it gets one.
 - A marker that repeats the range in force sets the zero correction, and neither starts nor ends settling.

@@ -35,9 +35,12 @@ spec fn packer_agrees(file: [u8], sound: [Located]) -> Bool {
   }
 }
 
-pub fn check(file: [u8]) -> Checked {
+pub fn check(file: [u8], min_settling: u8 = 0) -> Checked {
   spec sound = contents.sound_blocks(file, 0)
-  claim if succeeds { result.survey.describes(file) }
+  claim if succeeds {
+    result.survey.describes(file) and result.survey.min_settling == min_settling
+  }
+
   claim if succeeds { result.survey.panel.limits.is_empty() }
 
   // Repacking a healthy file restores its bytes.
@@ -74,7 +77,7 @@ pub fn check(file: [u8]) -> Checked {
     spec seen = seen + [found]
   }
 
-  Checked { survey: Survey.of(file, _ => {}), repacked }
+  Checked { survey: Survey.of(file, _ => {}, min_settling: min_settling), repacked }
 }
 
 fn repack(file: [u8], found: Located) -> List<u8> {

@@ -1,4 +1,4 @@
-// readings COMMAND FILE [LIMITS]
+// readings COMMAND FILE [LIMITS] [--settling N]
 //
 // Decodes an auto-ranging logger's file. README.md describes the commands and the exit codes.
 must only panic explicitly
@@ -13,13 +13,23 @@ import ./sequence { Gap }
 import ./survey { Survey }
 
 // Decodes an auto-ranging logger's file. If FILE is -, it reads standard input.
+// For a probe that's slow to settle, peaks, samples and check take --settling N.
 type Command =
-  | peaks(file: cli.FileOrDash)  // print each channel's measured minimum and maximum
-  | samples(file: cli.FileOrDash)  // list every sample as CSV, with its raw count and its status
-  | repack(file: cli.FileOrDash)  // write a healthy file to standard output, through the old packer
-  | check(file: cli.FileOrDash, limits: cli.File)  // judge the recording against a file of limits
+  // print each channel's measured minimum and maximum
+  | peaks(file: cli.FileOrDash, Options)
+  // list every sample as CSV, with its raw count and its status
+  | samples(file: cli.FileOrDash, Options)
+  // write a healthy file to standard output, through the old packer
+  | repack(file: cli.FileOrDash)
+  // judge the recording against a file of limits
+  | check(file: cli.FileOrDash, limits: cli.File, Options)
+
+data Options {
+  settling: u8 = 0,  // at least N samples after each switch are unsettled, from 0 to 255
+}
 
 Command is cli.Cli
+Options is cli.Cli { settling as "--settling N" }
 
 const exit_damaged: u8 = 1
 const exit_unreadable: u8 = 2
@@ -54,32 +64,37 @@ fn read_limits(source: cli.File) -> List<Limit> {
   }
 }
 
-fn check_and_report(file: [u8]) -> cross_check.Checked {
-  checked = cross_check.check(file)
+fn check_and_report(file: [u8], min_settling: u8 = 0) -> cross_check.Checked {
+  checked = cross_check.check(file, min_settling)
   report_damage(checked.survey.gaps)
   checked
 }
 
-fn print_peaks(file: [u8]) -> Survey {
+fn print_peaks(file: [u8], min_settling: u8) -> Survey {
   // Nothing is printed unless the old code has agreed about this file.
-  claim before io.with_stdout(_) { cross_check.check(file) returned _ }
-  claim if succeeds { result.describes(file) }
+  claim before io.with_stdout(_) { cross_check.check(file, _) returned _ }
+  claim if succeeds {
+    result.describes(file) and result.min_settling == min_settling
+  }
+
   claim if succeeds { io.printed() == report.peak_table(result).bytes }
 
-  survey = check_and_report(file).survey
+  survey = check_and_report(file, min_settling).survey
   io.with_stdout(add => add(report.peak_table(survey)))
   survey
 }
 
 // This reads the file a second time, so that the rows needn't be kept until the check has passed.
-fn print_samples(file: [u8]) -> Survey {
-  claim before io.with_stdout(_) { cross_check.check(file) returned _ }
-  claim if succeeds { result.describes(file) }
+fn print_samples(file: [u8], min_settling: u8) -> Survey {
+  claim before io.with_stdout(_) { cross_check.check(file, _) returned _ }
+  claim if succeeds {
+    result.describes(file) and result.min_settling == min_settling
+  }
 
-  survey = check_and_report(file).survey
+  survey = check_and_report(file, min_settling).survey
   io.with_stdout(add => {
     add(report.sample_headings)
-    _ = Survey.of(file, row => add(report.sample_line(row)))
+    _ = Survey.of(file, row => add(report.sample_line(row)), min_settling: min_settling)
   })
 
   survey
@@ -87,7 +102,7 @@ fn print_samples(file: [u8]) -> Survey {
 
 // A damaged file isn't written. Without its bad bytes, it might pass for a healthy one.
 fn print_repacked(file: [u8]) -> Survey {
-  claim before io.with_stdout(_) { cross_check.check(file) returned _ }
+  claim before io.with_stdout(_) { cross_check.check(file, _) returned _ }
   claim if succeeds { result.describes(file) }
   claim if succeeds {
     io.printed() == if result.is_healthy() { file } else { [] }
@@ -103,14 +118,17 @@ fn print_repacked(file: [u8]) -> Survey {
   checked.survey
 }
 
-fn print_verdicts(file: [u8], to_judge: [Limit]) -> Survey {
-  claim before io.with_stdout(_) { cross_check.check(file) returned _ }
-  claim if succeeds { result.describes(file) }
+fn print_verdicts(file: [u8], to_judge: [Limit], min_settling: u8) -> Survey {
+  claim before io.with_stdout(_) { cross_check.check(file, _) returned _ }
+  claim if succeeds {
+    result.describes(file) and result.min_settling == min_settling
+  }
+
   claim if succeeds { result.panel.limits == to_judge }
   claim if succeeds { io.printed() == report.verdict_table(result).bytes }
 
   _ = check_and_report(file)
-  survey = Survey.of(file, _ => {}, to_judge)
+  survey = Survey.of(file, _ => {}, to_judge, min_settling)
   io.with_stdout(add => add(report.verdict_table(survey)))
   survey
 }
@@ -120,28 +138,33 @@ fn run(command: Command) -> Survey {
     any read_file returned file { result.describes(file) }
   }
 
-  claim if succeeds and command is :peaks(_) { io.printed() == report.peak_table(result).bytes }
+  claim if succeeds and command is :peaks(_, _) { io.printed() == report.peak_table(result).bytes }
   claim if succeeds and command is :repack(_) {
     any read_file returned file {
       io.printed() == if result.is_healthy() { file } else { [] }
     }
   }
 
-  claim if succeeds and command is :check(_, _) {
+  claim if succeeds and command is :check(_, _, _) {
     io.printed() == report.verdict_table(result).bytes
       and any read_limits returned to_judge { result.panel.limits == to_judge }
   }
 
-  claim before read_file(_) { command is not :check(_, _) or read_limits returned _ }
-  claim if succeeds and command is not :check(_, _) { result.panel.judges.is_empty() }
+  claim before read_file(_) { command is not :check(_, _, _) or read_limits returned _ }
+  claim if succeeds and command is not :check(_, _, _) { result.panel.judges.is_empty() }
+
+  claim if succeeds
+      and command is :peaks(_, options) | :samples(_, options) | :check(_, _, options) {
+    result.min_settling == options.settling
+  }
 
   match command {
-    :peaks(source) => print_peaks(read_file(source))
-    :samples(source) => print_samples(read_file(source))
+    :peaks(source, options) => print_peaks(read_file(source), options.settling)
+    :samples(source, options) => print_samples(read_file(source), options.settling)
     :repack(source) => print_repacked(read_file(source))
-    :check(source, limits_file) => {
+    :check(source, limits_file, options) => {
       to_judge = read_limits(limits_file)  // A refusal has to come before FILE is read.
-      print_verdicts(read_file(source), to_judge)
+      print_verdicts(read_file(source), to_judge, options.settling)
     }
   } catch e {
     fail match e {
@@ -169,6 +192,19 @@ fn report_damage(gaps: [Gap]) {
   for gap in gaps { complain(report.describe_gap(gap)) }
 }
 
+// In `peaks --settling FILE`, cli takes FILE for N, and would only say that a file name is missing.
+fn explain_missing_argument(take refusal: cli.Error) -> cli.Error {
+  if refusal.reason is not :too_few { return refusal }
+  for argument in Env.args() {
+    if argument == "--" { break }
+    if argument == "--settling" {
+      return cli.invalid("readings", "the N of --settling, or a file name, is missing")
+    }
+  }
+
+  refusal
+}
+
 fn main() -> u8 {
   // A damaged file is never passed off as healthy, and each place of damage is reported.
   claim every run returned survey {
@@ -183,7 +219,10 @@ fn main() -> u8 {
   claim if run failed _ { result > 1 }
   claim run never returned _ or any run returned survey { report_damage(survey.gaps) returned _ }
 
-  command = cli.read<Command>("readings") catch e { return cli.report(e) }
+  command = cli.read<Command>("readings", reject_repeats: true) catch e {
+    return cli.report(explain_missing_argument(e))
+  }
+
   survey = run(command) catch failure {
     complain(failure.message)
     return failure.exit_code

@@ -332,15 +332,15 @@ fn expected_complaint(gap: Gap) -> Text {
   }
 }
 
-fn expect_output(expected: Case) {
+fn expect_output(expected: Case, options: Str = "") {
   exit_code = if expected.is_healthy { 0 } else { 1 }
   stderr = expected.gaps.map(expected_complaint).join("")
   scenarios.run(main, autostart: false, () => {
     write_file("in", expected.file)
-    expect run_command("samples in")
+    expect run_command("samples in {options}")
       == CommandResult { exit_code, stdout: expected_csv(expected.rows), stderr }
 
-    peaks = run_command("peaks in")
+    peaks = run_command("peaks in {options}")
     expect peaks.exit_code == exit_code and peaks.stderr == stderr
     expect peaks.stdout.lines().map(line => line.words().list().join(" "))
       == expected_table(expected)
@@ -368,7 +368,7 @@ test "all that's printed matches the model, whatever happens to the blocks" (
   expect_output(Case.of(original, fates))
 }
 
-// The rest of these tests are of `check`.
+// The next tests are of `check`.
 
 fn run_check(file: [u8], limit_lines: Str, arguments: Str = "check in limits") -> CommandResult {
   var outcome = CommandResult {}
@@ -448,15 +448,18 @@ fn expected_verdict(expected: Case, limit: Limit) -> Text {
   "{start} {verdict} {found.reason.name.replace("_", " ")} {found.frame}"
 }
 
-test "every row of verdicts matches the model" with scenarios {
-  expected = Case.of(eventful(16), each(every_fate, List.filled(8, Fate.kept)))
+fn expect_verdict_rows(expected: Case, options: Str = "") {
   to_judge = edge_limits(16) + edge_limits(1)
-  outcome = run_check(expected.file, to_judge.map(limit_line).join(""))
+  outcome = run_check(expected.file, to_judge.map(limit_line).join(""), "check in limits {options}")
   expect outcome.exit_code == 5 and outcome.stderr == expected.gaps.map(expected_complaint).join("")
 
   lines = outcome.stdout.lines().map(line => line.words().list().join(" "))
   expect lines[1..lines.size - 3] == to_judge.map(limit => expected_verdict(expected, limit))
   expect lines.last() == expected_table(expected).last()
+}
+
+test "every row of verdicts matches the model" with scenarios {
+  expect_verdict_rows(Case.of(eventful(16), each(every_fate, List.filled(8, Fate.kept))))
 }
 
 // The owner's cases for `check`. Like the earlier ones, their files begin with a stray byte.
@@ -652,4 +655,68 @@ test "without the last block, a window to the end can't pass" with scenarios {
 test "LOW above HIGH is refused" with scenarios {
   outcome = run_check(power_up(), "# rails\ngood 1 0 13 4 end 0\nbad 1 5.2 5.1 4 end 0\n")
   expect outcome.exit_code == 2 and outcome.stdout == "" and outcome.stderr.contains("line 3")
+}
+
+// The rest of these tests are of `--settling`.
+
+test "a longer settling time keeps ringing out of the peaks" with scenarios {
+  stdout = """
+    channel     min V  range  frame     max V  range  frame  measured  clipped low  clipped high  unsettled  no range
+          1  0.513000     2V      9  0.513000     2V      9         1            0             1          8         0
+          2  4.980000    20V      8  5.040000    20V      6         6            0             0          4         0
+
+    10 frames read. The file is healthy.
+
+    """
+
+  arguments = each("peaks --settling 4 in", "peaks in --settling 4", "peaks in --settling=4")
+  expect run_on(bench(), arguments) == CommandResult { stdout }
+}
+
+test "the option never shortens the file's own settling time" with scenarios {
+  (command, limit_lines) = (each("peaks in", "samples in", "check in limits"), "a 1 0 1 0 end 9")
+  expect run_check(bench(), limit_lines, "{command} --settling {each(0, 1, 2)}")
+    == run_check(bench(), limit_lines, command)
+}
+
+test "a clipped sample among the first N fails no limit, and the next one does" with scenarios {
+  (settling, exit_code) = each((5, 6), (4, 5))
+  outcome = run_check(bench(), "shunt 1 0 0.15 2 6 3", "check in --settling {settling} limits")
+  expect outcome.exit_code == exit_code
+}
+
+test "given one N, all three commands match the same model" with scenarios {
+  expected = Case.of(eventful(16), each(every_fate, List.filled(8, Fate.kept)), 8)
+  expect_output(expected, "--settling 8")
+  expect_verdict_rows(expected, "--settling 8")
+}
+
+// Whether or not the files are there, the only complaint is about the option.
+fn expect_option_refused(arguments: Str) {
+  outcome = run_check(damaged(), "malformed", arguments)
+  expect outcome.exit_code == 2 and outcome.stdout == ""
+  expect outcome.stderr.lines().size == 1 and outcome.stderr.contains("--settling")
+}
+
+test "a missing or bad N is refused before any file is read" with scenarios {
+  (command, files) = each(("peaks", "in"), ("samples", "absent"), ("check", "in limits"))
+  option =
+    "--settling{each("", "=", " 256", " -1", " 2.5", " x", " 0x10", " 18446744073709551620")}"
+  expect_option_refused(each("{command} {option} {files}", "{command} {files} {option}"))
+}
+
+test "the option can't be given twice, which could hide a bad N or a longer one" with scenarios {
+  expect_option_refused("peaks --settling {each(9, 256)} in --settling 4")
+}
+
+test "the option isn't blamed for a missing file name unless it was given" with scenarios {
+  stderr = "readings: too few arguments for FILE LIMITS: expected 2 (see --help)\n"
+  expect run_on(bench(), each("check in", "check -- --settling"))
+    == CommandResult { exit_code: 2, stderr }
+}
+
+test "repack refuses the option" with scenarios {
+  expect_option_refused(
+    each("repack --settling 3 in", "repack in --settling 0", "repack in --settling")
+  )
 }

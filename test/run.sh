@@ -26,6 +26,9 @@ expect_exit 0 "$PROGRAM" peaks bench.arl
 expect_text out '1  0.039900  200mV      2  0.656000     2V      8'
 expect_text out 'The file is healthy.'
 
+expect_exit 0 "$PROGRAM" peaks --settling 4 - < bench.arl
+expect_text out '1  0.513000     2V      9  0.513000     2V      9'
+
 expect_exit 0 "$PROGRAM" samples bench.arl
 expect_text out '4,1,2047,clipped high,,'
 
@@ -41,6 +44,8 @@ expect_text out 'fail  clipped high      4'
 echo 'rail 2 5.1 4.9 2 end 0' > backward.txt
 yes | expect_exit 2 "$PROGRAM" check - backward.txt
 expect_text err 'line 1'
+yes | expect_exit 2 "$PROGRAM" peaks - --settling 256
+expect_text err --settling
 
 head -c 30 bench.arl | expect_exit 1 "$PROGRAM" peaks -
 expect_text err 'damage at byte 0: 30 bytes skipped'
@@ -70,3 +75,8 @@ fi
 
 expect_exit 0 "$PROGRAM" --help
 expect_text out usage
+expect_text out '--settling N'
+for command in peaks samples check; do
+  expect_exit 0 "$PROGRAM" "$command" --help
+  expect_text out '--settling N'
+done
