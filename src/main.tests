@@ -463,10 +463,15 @@ test "every row of verdicts matches the model" with scenarios {
 }
 
 // The owner's cases for `check`. Like the earlier ones, their files begin with a stray byte.
-fn owners_short_file(run: u16, counts: [Int], markers: [(Int, Range, Int)]) -> List<u8> {
+fn owners_short_file(
+  run: u16,
+  counts: [Int],
+  markers: [(Int, Range, Int)],
+  settling: u8 = 2,
+) -> List<u8> {
   var samples = counts.map(count => plain(i16(count)))
   for (frame, range, zero) in markers { samples[frame].marker = Marker { range, zero: i16(zero) } }
-  owners_file(blocks_of(Setup { run, channels: 1, settling: 2 }, samples))
+  owners_file(blocks_of(Setup { run, channels: 1, settling }, samples))
 }
 
 fn power_up() -> List<u8> {
@@ -719,4 +724,141 @@ test "repack refuses the option" with scenarios {
   expect_option_refused(
     each("repack --settling 3 in", "repack in --settling 0", "repack in --settling")
   )
+}
+
+// The owner's cases for `--settling`, whose files begin with a stray byte too.
+fn ringing() -> List<u8> {
+  owners_short_file(21, [16, 1904, 1312, 768, 512, 514, 513, 512], [(1, :volts_2, 0)], settling: 1)
+}
+
+fn ringing_and_clipping() -> List<u8> {
+  counts = [16, 1904, 1312, 2047, 384, -2040, 512, 514, 513, 512]
+  owners_short_file(1, counts, [(1, :volts_2, 0)], settling: 1)
+}
+
+test "N counts from the marker, and isn't added to the file's time" with scenarios {
+  file = ringing()
+  stdout = """
+    channel     min V  range  frame     max V  range  frame  measured  clipped low  clipped high  unsettled  no range
+          1  0.512000     2V      4  0.514000     2V      5         4            0             0          3         1
+
+    8 frames read. The file is damaged in 1 place.
+
+    """
+
+  expect_damaged(file, "peaks --settling 3 in", stdout)
+}
+
+test "a new range starts the N samples again, and a new zero doesn't" with scenarios {
+  counts = [16, 1904, 1312, 768, 514, 513, 512, 96, 80, 64, 51, 52]
+  file = owners_short_file(2, counts, [(1, :volts_2, 0), (4, :volts_2, 2), (7, :volts_20, 1)])
+  stdout = """
+    frame,channel,count,status,volts,range
+    0,1,16,no range,,
+    1,1,1904,unsettled,,
+    2,1,1312,unsettled,,
+    3,1,768,unsettled,,
+    4,1,514,unsettled,,
+    5,1,513,measured,0.511000,2V
+    6,1,512,measured,0.510000,2V
+    7,1,96,unsettled,,
+    8,1,80,unsettled,,
+    9,1,64,unsettled,,
+    10,1,51,unsettled,,
+    11,1,52,measured,0.510000,20V
+
+    """
+
+  expect_damaged(file, "samples in --settling 4", stdout)
+}
+
+test "each channel counts its own N samples" with scenarios {
+  var samples =
+    [16, 1904, 17, 1312, 100, 768, 101, 512, 102, 514, 103, 513].map(count => plain(i16(count)))
+  samples[1] = marked(:volts_2, 0, 1904)
+  samples[4] = marked(:millivolts_200, 0, 100)
+  file = owners_file(blocks_of(Setup { run: 1, channels: 2, settling: 0 }, samples))
+  stdout = """
+    frame,channel,count,status,volts,range
+    0,1,16,no range,,
+    0,2,1904,unsettled,,
+    1,1,17,no range,,
+    1,2,1312,unsettled,,
+    2,1,100,unsettled,,
+    2,2,768,measured,0.768000,2V
+    3,1,101,unsettled,,
+    3,2,512,measured,0.512000,2V
+    4,1,102,measured,0.010200,200mV
+    4,2,514,measured,0.514000,2V
+    5,1,103,measured,0.010300,200mV
+    5,2,513,measured,0.513000,2V
+
+    """
+
+  expect_damaged(file, "samples --settling 2 in", stdout)
+}
+
+test "the N samples are a spell, and BLIND isn't adjusted" with scenarios {
+  limit_lines = """
+    strict 1 0.5 0.52 1 end 4
+    lenient 1 0.5 0.52 1 end 5
+    tight 1 0.5 0.513 1 end 5
+
+    """
+
+  stdout = """
+       name  channel     min V     max V  blind  verdict  reason  frame
+     strict        1  0.512000  0.514000      5  unknown   blind      1
+    lenient        1  0.512000  0.514000      5     pass       -      -
+      tight        1  0.512000  0.514000      5     fail   above      7
+
+    1 passed, 1 failed, 1 unknown.
+    10 frames read. The file is damaged in 1 place.
+
+    """
+
+  outcome = run_check(ringing_and_clipping(), limit_lines, "check --settling 5 in limits")
+  expect outcome.exit_code == 5 and outcome.stderr.contains("damage")
+  expect outcome.stdout == stdout
+}
+
+test "N can outlast the recording" with scenarios {
+  file = ringing_and_clipping()
+  stdout = """
+    channel  min V  range  frame  max V  range  frame  measured  clipped low  clipped high  unsettled  no range
+          1      -      -      -      -      -      -         0            0             1          8         1
+
+    10 frames read. The file is damaged in 1 place.
+
+    """
+
+  expect_damaged(file, "peaks in --settling 255", stdout)
+}
+
+test "the N samples start again after damage" with scenarios {
+  setup = Setup { run: 46, channels: 1, settling: 1 }
+  var first = List.filled(64, plain(512))
+  first[0] = plain(16)
+  first[1] = marked(:volts_2, 0, 1904)
+  var last = [512, 1312, 768, 640, 514, 513].map(count => plain(i16(count)))
+  last[1] = marked(:volts_2, 0, 1312)
+  file = owners_file([
+    Block { setup, number: 0, samples: first },
+    Block { setup, number: 2, samples: last },
+  ])
+
+  stdout = """
+    channel     min V  range  frame     max V  range  frame  measured  clipped low  clipped high  unsettled  no range
+          1  0.512000     2V      4  0.514000     2V    132        62            0             0          6         2
+
+    70 frames read. The file is damaged in 2 places.
+
+    """
+
+  expect_damaged(file, "peaks --settling 3 in", stdout)
+}
+
+test "256 is too long, and repack takes no N at all" with scenarios {
+  outcome = run_on(ringing(), each("peaks --settling 256 in", "repack --settling 3 in"))
+  expect outcome.exit_code == 2 and outcome.stdout == "" and outcome.stderr.contains("settling")
 }

@@ -34,6 +34,10 @@ test "$code" = 5
 grep -qx '76000 passed, 2000 failed, 2000 unknown.' verdicts
 test "$(grep -c 'fail  clipped low .*[13579]700$' verdicts)" = 2000
 
+# The longest settling time takes 255 samples from each of the 250 switches.
+"$PROGRAM" peaks --settling 255 large.arl | tr -s ' ' > table
+test "$(grep -c ' -5.000000 20V 1500 4.990000 20V 1499 186000 250 0 63750 0$' table)" = 16
+
 "$PROGRAM" repack large.arl | cmp - large.arl
 ./arltool unpack < large.arl | ./arltool pack | cmp - large.arl
 
