@@ -86,6 +86,7 @@ fn print_peaks(file: [u8], min_settling: u8) -> Survey {
 
 // This reads the file a second time, so that the rows needn't be kept until the check has passed.
 fn print_samples(file: [u8], min_settling: u8) -> Survey {
+  claim before Survey.of(_, _, _, given) { given == min_settling }
   claim before io.with_stdout(_) { cross_check.check(file, _) returned _ }
   claim if succeeds {
     result.describes(file) and result.min_settling == min_settling

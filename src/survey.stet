@@ -1,7 +1,7 @@
 // Reads a whole file, passing each sample to its channel and each reading to that channel's peaks,
 // and to the judges of any limits on it.
 import ./blocks { Block, Count, Located, Sample }
-import ./channel { Channel, Reading }
+import ./channel { Channel, Reading, Value }
 import ./contents
 import ./judge { Verdict }
 import ./limits { Limit }
@@ -263,4 +263,34 @@ pub proof fn verdicts_are_right(survey: Survey, file: [u8], at: Size) {
   contents.recordings_are_regular(file)
   timeline.readings_are_in_order(contents.sound_blocks(file, 0), judge.limit.channel - 1, settling)
   window.inside_keeps_order(judge.limit, readings)
+}
+
+// The harm that ringing would do: a sample that's measured, or fails a limit, is never among the
+// first N after a switch. Nor does a small N let in one that the file itself calls unsettled.
+pub proof fn ringing_is_never_trusted(
+  survey: Survey,
+  file: [u8],
+  index: Size,
+  frame: Size,
+  value: Value,
+  limit: Limit,
+) {
+  require survey.describes(file), index < survey.peaks.size
+
+  spec recording = contents.recording_in(file)
+  spec entries = timeline.of(recording, index)
+  spec readings = survey.peaks[index].added
+  spec seen = window.inside(limit, readings)
+  claim if readings.has((frame, :measured(value))) or window.is_beyond(limit, seen, frame) {
+    timeline.is_clear_of_switches(entries, frame, survey.min_settling)
+      and recording.last() is some(last)
+      and timeline.is_clear_of_switches(entries, frame, last.block.setup.settling)
+  }
+
+  settling = contents.settling_of(recording, survey.min_settling)
+  timeline.values_are_clear_of_switches(entries, settling, frame, :measured(value))
+  window.inside_adds_nothing(limit, readings, frame)
+  if window.is_beyond(limit, seen, frame) and window.reading_at(seen, frame) is some(reading) {
+    timeline.values_are_clear_of_switches(entries, settling, frame, reading)
+  }
 }

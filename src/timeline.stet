@@ -139,6 +139,41 @@ pub proof fn measured_readings_are_true(entries: [Entry], settling: u8, frame: S
   }
 }
 
+// Whether the sample at `at` states a range that wasn't in force just before it.
+spec fn is_switch(entries: [Entry], at: Int) -> Bool {
+  entries.get(at) is some(:sample(_, sample))
+    and sample.marker is some(stated)
+    and every marker: Marker {
+      if is_in_force(entries, at - 1, marker) { marker.range != stated.range }
+    }
+}
+
+// Whether a frame has a sample that isn't among the first `samples` after any switch.
+pub spec fn is_clear_of_switches(entries: [Entry], frame: Int, samples: Size) -> Bool {
+  any at in 0..entries.size {
+    entries[at] is :sample(its_frame, _)
+      and its_frame == frame
+      and every recent in at + 1 - samples..at + 1 { not is_switch(entries, recent) }
+  }
+}
+
+pub proof fn values_are_clear_of_switches(
+  entries: [Entry],
+  settling: u8,
+  frame: Size,
+  reading: Reading,
+) {
+  require reading is :measured(_) | :clipped_low(some(_)) | :clipped_high(some(_))
+  claim if readings(entries, settling).has((frame, reading)) {
+    is_clear_of_switches(entries, frame, settling)
+  }
+
+  if not entries.is_empty() {
+    values_are_clear_of_switches(entries[..entries.size - 1], settling, frame, reading)
+    switches_restart_the_count(entries)
+  }
+}
+
 pub proof fn readings_are_in_order(sound: [Located], index: Size, settling: u8) {
   spec recording = contents.without_strays(sound)
 

@@ -45,6 +45,16 @@ pub proof fn inside_keeps_order(limit: Limit, readings: [(Size, Reading)]) {
   if not readings.is_empty() { inside_keeps_order(limit, readings[..readings.size - 1]) }
 }
 
+pub proof fn inside_adds_nothing(limit: Limit, readings: [(Size, Reading)], frame: Size) {
+  claim if reading_at(inside(limit, readings), frame) is some(reading) {
+    readings.has((frame, reading))
+  }
+
+  if not readings.is_empty() {
+    inside_adds_nothing(limit, readings[..readings.size - 1], frame)
+  }
+}
+
 // From here on, `seen` is the readings of a limit's channel that are inside its window.
 
 pub spec fn has_measurement(seen: [(Size, Reading)]) -> Bool {

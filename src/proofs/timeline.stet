@@ -47,6 +47,22 @@ proof fn settling_is_counted(entries: [Entry], settling: Size, range: Range) {
   }
 }
 
+proof fn switches_restart_the_count(entries: [Entry]) {
+  claim every at in 0..entries.size {
+    if is_switch(entries, at) {
+      channel.samples_on_range(events(entries)) <= entries.size - at
+    }
+  }
+
+  if not entries.is_empty() {
+    earlier = entries[..entries.size - 1]
+    switches_restart_the_count(earlier)
+    if channel.marker_in_force(events(earlier)) is some(marker) {
+      marker_is_the_latest(earlier, marker)
+    }
+  }
+}
+
 proof fn latest_reading_is_true(entries: [Entry], settling: u8, value: Value) {
   claim (channel.latest_reading(events(entries), settling) == :measured(value))
     == shows(entries, entries.size - 1, settling, value)
