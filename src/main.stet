@@ -104,7 +104,7 @@ fn print_samples(file: [u8], min_settling: u8) -> Survey {
 // A damaged file isn't written. Without its bad bytes, it might pass for a healthy one.
 fn print_repacked(file: [u8]) -> Survey {
   claim before io.with_stdout(_) { cross_check.check(file, _) returned _ }
-  claim if succeeds { result.describes(file) }
+  claim if succeeds { result.describes(file) and result.min_settling == 0 }
   claim if succeeds {
     io.printed() == if result.is_healthy() { file } else { [] }
   }
@@ -158,6 +158,8 @@ fn run(command: Command) -> Survey {
       and command is :peaks(_, options) | :samples(_, options) | :check(_, _, options) {
     result.min_settling == options.settling
   }
+
+  claim if succeeds and command is :repack(_) { result.min_settling == 0 }
 
   match command {
     :peaks(source, options) => print_peaks(read_file(source), options.settling)
