@@ -39,3 +39,32 @@ These follow the rules as they're written, but each could hurt a user. All were 
 - About 40 ways to give or misuse `--settling`. Every bad one exited with 2. If the number of file names is wrong too, as in `peaks --settling= 4 FILE`, the message may name only that fault.
 - A file cut at every byte, and one cut or replaced during a run. Links, odd names, a stalled pipe, `repack` piped into itself, a full disk and closed streams.
 - 50 MB of noise, 1 MB of false headers, and 100,000 places of damage in one file.
+
+## 2027-01-07, at eeda8ed
+No new bug. This review looked where the last one didn't, at the same code. **That review's bug is still there:** its 114,000 limits took 122 seconds.
+
+### For the owner to decide
+These follow the rules as they're written, and are besides the five above. All were tried.
+
+1. **BLIND excuses clipping that has nothing to do with a switch, however often it comes.** Here the channel stays on 200mV, and 750 of its 1,001 samples are clipped, so the signal could have reached any height. The limit passes with exit code 0, and its row shows a maximum of 0.04 V. The only hint is a 3 under `blind`, which an ordinary switch would give too. The ticket defines a spell in this way, but its purpose was to accept range switches. Should a spell with no switch in or just after it be `unknown`?
+
+       { echo 'run 1 channels 1 settling 0'; echo '[200mV,0]400'
+         for i in $(seq 250); do printf '2047\n2047\n2047\n400\n'; done; } | tmp/arltool pack > tmp/clips.arl
+       echo 'shunt 1 0 0.3 0 end 3' > tmp/shunt.txt
+       tmp/main check tmp/clips.arl tmp/shunt.txt
+
+2. **A listing that's cut inside a line's last number packs as healthy, with a count that was never recorded.** `head -c -2 examples/bench.txt | tmp/arltool pack` turns the last `503` into `50`. The rail's minimum is then 0.49 V instead of 4.98 V, and its limit fails. README.md only warns of cutting a damaged file's listing, and of wrong ranges. test/legacy.sh allows a last line with no LF on purpose. Should `pack` refuse one?
+3. **The line for skipped blocks can say that no frames were lost, when they hold the lost frames.** With a recording's blocks in the order 0, 5, 1, 2, 3, 4, 6, 7, standard error has the two lines below. Together they're right. But only `tail -c +801` gets frames 64 to 319 back, and that's the line that seems harmless. Should it say what was skipped?
+
+       readings: damage at byte 400: 0 bytes skipped, frames 64 to 319 lost
+       readings: damage at byte 800: 1,600 bytes skipped, no frames of this recording lost
+
+### What was tried
+- Every count on every range, with zero corrections of 0, ±1 and ±2047. All 102,375 rows of `samples` were right, and so were 307,125 limits that were set on a value or a microvolt from it.
+- A recording of 4.4 GB, which `repack` restored. With one byte changed beyond 4 GiB, `check` named the right byte and frames. Also 1,341 file sizes around the powers of two, up to 128 MiB.
+- 20,000 altered listings, against a separate grammar and packer. `arltool pack` gave the same bytes for the 1,149 good ones, and refused the rest without leaving a healthy file.
+- SIGINT, SIGTERM, SIGHUP and SIGKILL, sent to the program, to the old code's process and to both, during reading, checking and printing. No unfinished run exited with 0 or 1, and no process was left. Stopping and resuming a run did no harm.
+- Slow readers on terminals, sockets and non-blocking pipes, with 6,000 lines of damage. Input from sockets and named pipes, and a standard error that's full or stops being read.
+- Running through a link, by the PATH, with no environment, on one core, and eight times at once. Under `ulimit -f 512` even a ten-frame file exits with 101 and blames "too many open files", though `ulimit -f 1000` is enough for 100 MB. That comes from Stet's runtime, so it isn't counted as a bug.
+- Samples that spell out a header, or a whole block of another run. The healthy files were read correctly. With every block damaged too, the false headers took 15 s for 10 MB, which is within README.md's warning.
+- 100 MB with a switch at every sample, with LF turned into CR LF, or filled with `FF` or `A5 5A`. Each took under 7 s. A million limits on ten frames took 1.5 s, and 100 limits that each cover all of 100 MB took 41 s.
