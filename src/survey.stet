@@ -265,6 +265,26 @@ pub proof fn verdicts_are_right(survey: Survey, file: [u8], at: Size) {
   window.inside_keeps_order(judge.limit, readings)
 }
 
+// The harm that BLIND could do: a limit passes though the signal left its range and nothing came of
+// it. In a window that passes, the spell of every settled clip leads on to a switch.
+pub proof fn passed_clips_lead_to_switches(survey: Survey, file: [u8], at: Size, clip: Size) {
+  require survey.describes(file), at < survey.panel.judges.size
+
+  spec judge = survey.panel.judges[at]
+  spec entries = timeline.of(contents.recording_in(file), judge.limit.channel - 1)
+  spec seen = window.inside(judge.limit, survey.peaks.get(judge.limit.channel - 1)?.added else [])
+  claim if judge.verdict(survey.length()) == :passed and window.is_settled_clip(seen, clip) {
+    any frame: Int {
+      clip < frame
+        and window.is_blind_for(seen, clip, frame - clip)
+        and window.has_frame(judge.limit, survey.length(), frame)
+        and timeline.has_switch(entries, frame)
+    }
+  }
+
+  verdicts_are_right(survey, file, at)
+}
+
 // The harm that ringing would do: a sample that's measured, or fails a limit, is never among the
 // first N after a switch. Nor does a small N let in one that the file itself calls unsettled.
 pub proof fn ringing_is_never_trusted(

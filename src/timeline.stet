@@ -148,6 +148,12 @@ spec fn is_switch(entries: [Entry], at: Int) -> Bool {
     }
 }
 
+pub spec fn has_switch(entries: [Entry], frame: Int) -> Bool {
+  any at in 0..entries.size {
+    entries[at] is :sample(its_frame, _) and its_frame == frame and is_switch(entries, at)
+  }
+}
+
 // Whether a frame has a sample that isn't among the first `samples` after any switch.
 pub spec fn is_clear_of_switches(entries: [Entry], frame: Int, samples: Size) -> Bool {
   any at in 0..entries.size {

@@ -65,6 +65,10 @@ pub spec fn is_blind(seen: [(Size, Reading)], frame: Int) -> Bool {
   reading_at(seen, frame) is some(:clipped_low(_) | :clipped_high(_) | :unsettled)
 }
 
+pub spec fn is_settled_clip(seen: [(Size, Reading)], frame: Int) -> Bool {
+  reading_at(seen, frame) is some(:clipped_low(some(_)) | :clipped_high(some(_)))
+}
+
 pub spec fn is_blind_for(seen: [(Size, Reading)], start: Int, frames: Int) -> Bool {
   every frame in start..start + frames { is_blind(seen, frame) }
 }
