@@ -1,7 +1,7 @@
 # Notes
 
 ## Open questions
-- **Should `--settling` be able to shorten a file's settling time?** The ticket says that the first N samples haven't settled, and not that later ones have. FORMAT.md calls the samples in the file's own time unsettled, and rule 3 keeps those out of the peaks. So the longer of the two times applies, and an N below the file's changes nothing, with no message. The alternative is for N to replace the file's time, but then `--settling 0` would show README.md's overshoot of 1.901 V as a maximum.
+- **Should a range that's stated again after damage excuse the clip before it?** A channel's first marker after damage is a switch, even if it names the range from before. So if bytes are skipped between a settled clip and such a marker, with no frame lost, the spell is allowed, though the logger may never have switched. The damage is reported, and the exit code isn't 0.
 
 ## Rules that must always hold
 1. Raw counts agree exactly with the old unpacker, in damaged files too.
@@ -20,10 +20,11 @@
 14. Without `--settling`, the settling time is the file's own.
 15. With `--settling N`, none of the first N samples after a switch is shown as a measurement or fails a limit.
 16. Given the same file and N, `peaks`, `samples` and `check` agree about every sample.
+17. A limit passes only if every settled clip in its window is in a spell that leads on to a switch.
 
 ## Other rules
 - FORMAT.md is the logger's format.
-- Each file gives its settling time, in samples. `--settling N` raises it to N on every channel, and never lowers it. The count starts with the sample that follows the marker.
+- Each file gives its settling time, in samples. `--settling N` raises it to N on every channel, and never lowers it. A lower N gives no message. The count starts with the sample that follows the marker.
 - `--settling` has to follow the command's name, and is refused if it's given twice. N is decimal, may have a sign or leading zeros, and may be joined on, as in `--settling=4`.
 - A channel's first marker, in the file or after damage, is a switch.
 - A channel with no first marker isn't damage. Its samples have no range until it gets one.
@@ -35,6 +36,7 @@
 - Blocks are judged in the file's order, even where one misplaced block costs the rest. The first sound block says which recording a file holds. A block is skipped as damage if it has another run number, channel count or settling time, if its number isn't above the last accepted one's, or if it comes after the recording's last block. That goes by the settling time in its header, whatever `--settling` says.
 - Frames keep their original numbers after damage. An empty file is damaged, since it has no last block.
 - A settled sample that's clipped high can only fail HIGH, and one that's clipped low only LOW. Either is part of a spell, whether or not it fails.
+- A spell that ends on a settled clip needs a switch in the very next frame, so if that frame is missing or has no range, the reason is `blind`, at the spell's first frame.
 - A missing frame or a sample with no range ends a spell. Skipped bytes alone don't, if no frame was lost and the next sample states its range.
 - The recording's last frame, for `end`, follows from its last block's number and size. If that block is empty and the one before it was lost, the last frame is a missing one.
 - In a limits file, a comment may hold any bytes, but can't follow a limit on its line. The last line needs no LF. A byte-order mark makes line 1 malformed. LIMITS can't be `-`.

@@ -1,7 +1,9 @@
 // Follows one channel's range and zero correction, and decides which of its samples to trust.
 import ./blocks { Marker, Range, Sample, full_scale }
 
-pub data Value { microvolts: Int, range: Range }
+// `is_switch` says that this is the first sample on its range, which only has a value if the
+// settling time is 0.
+pub data Value { microvolts: Int, range: Range, is_switch: Bool }
 
 // A clipped sample's bound is how far the signal is known to have gone. It has none if it came
 // before the settling time was up.
@@ -48,7 +50,7 @@ pub spec fn latest_reading(history: [Event], settling: u8) -> Reading {
   some(:sample(sample)) = history.last() else return :no_range
   marker = marker_in_force(history) else return :no_range
   microvolts = (sample.count - marker.zero) * marker.range.microvolts_per_count
-  value = Value { microvolts, range: marker.range }
+  value = Value { microvolts, range: marker.range, is_switch: samples_on_range(history) == 1 }
   match (sample.count, samples_on_range(history) > settling) {
     (-2047, true) => :clipped_low(value)
     (-2047, false) => :clipped_low(none)
@@ -96,17 +98,16 @@ pub fn Channel.read(edit self, sample: Sample) -> Reading {
   }
 
   @history = proof_only(@history + [:sample(sample)])
-  if sample.marker is some(stated) {
-    if stated.range != @marker?.range { @unsettled_left = @settling }
-    @marker = stated
-  }
+  is_switch = sample.marker is some(stated) and stated.range != @marker?.range
+  if is_switch { @unsettled_left = @settling }
+  if sample.marker is not none { @marker = sample.marker }
 
   marker = @marker else return :no_range
   is_settled = @unsettled_left == 0
   if not is_settled { @unsettled_left -= 1 }
 
-  counts = Int(sample.count) - marker.zero
-  value = Value { microvolts: counts * marker.range.microvolts_per_count, range: marker.range }
+  microvolts = (Int(sample.count) - marker.zero) * marker.range.microvolts_per_count
+  value = Value { microvolts, range: marker.range, is_switch }
   bound: Value? = if is_settled { value } else { none }
   if sample.count == -full_scale { return :clipped_low(bound) }
   if sample.count == full_scale { return :clipped_high(bound) }

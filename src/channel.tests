@@ -9,25 +9,30 @@ fn readings(settling: u8, samples: [Sample]) -> List<Reading> {
   read_all(edit channel, samples)
 }
 
-fn measured(microvolts: Int, range: Range) -> Reading { :measured(Value { microvolts, range }) }
+fn measured(microvolts: Int, range: Range, is_switch: Bool = false) -> Reading {
+  :measured(Value { microvolts, range, is_switch })
+}
 
-fn on_2v(microvolts: Int) -> Value { Value { microvolts, range: :volts_2 } }
+fn on_2v(microvolts: Int, is_switch: Bool = false) -> Value {
+  Value { microvolts, range: :volts_2, is_switch }
+}
 
 test "each range has its own step, after the zero correction" {
   expect readings(0, Range.all.map(range => marked(range, -3, 120))) == [
-    measured(1_230, :millivolts_20),
-    measured(12_300, :millivolts_200),
-    measured(123_000, :volts_2),
-    measured(1_230_000, :volts_20),
-    measured(12_300_000, :volts_200),
+    measured(1_230, :millivolts_20, is_switch: true),
+    measured(12_300, :millivolts_200, is_switch: true),
+    measured(123_000, :volts_2, is_switch: true),
+    measured(1_230_000, :volts_20, is_switch: true),
+    measured(12_300_000, :volts_200, is_switch: true),
   ]
 
-  expect readings(0, [marked(:volts_200, 2047, -2046)]) == [measured(-409_300_000, :volts_200)]
+  expect readings(0, [marked(:volts_200, 2047, -2046)])
+    == [measured(-409_300_000, :volts_200, is_switch: true)]
 }
 
 test "clipping depends on the raw count, and not on the corrected one" {
   expect readings(0, [marked(:volts_2, 50, 2047), plain(-2047), plain(-1997), plain(2046)]) == [
-    :clipped_high(on_2v(1_997_000)),
+    :clipped_high(on_2v(1_997_000, is_switch: true)),
     :clipped_low(on_2v(-2_097_000)),
     measured(-2_047_000, :volts_2),
     measured(1_996_000, :volts_2),

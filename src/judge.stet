@@ -36,6 +36,9 @@ pub type Judge {
   spell_start: Int where 0 <= it,
   next_frame: Int where 0 <= it,
 
+  // Whether that spell's latest sample is a settled clip, which only a switch can excuse.
+  awaits_switch: Bool = false,
+
   // The earliest reason to fail, and the earliest to be unknown.
   breach: Finding? = none,
   doubt: Finding? = none,
@@ -64,6 +67,13 @@ pub fn Judge.add(edit self, frame: Size, reading: Reading) {
   }
 
   if not @limit.overlaps(frame, frame) { return }
+
+  is_unanswered = @awaits_switch and (frame > @next_frame or ends_spell_without_switch(reading))
+  if is_unanswered {
+    @doubt = @doubt else Finding { reason: :blind, frame: @spell_start }
+  }
+
+  @awaits_switch = reading is :clipped_low(some(_)) | :clipped_high(some(_))
 
   @peaks.add(frame, reading)
   if @breach is none and breach_of(@limit, reading) is some(reason) {
@@ -94,6 +104,28 @@ pub fn Judge.add(edit self, frame: Size, reading: Reading) {
   proof if window.is_in_order(@peaks.added) {
     longest_spell_grows(old @peaks.added, (frame, reading), @spell_start, old @longest_spell)
     only_the_latest_spell_grows(old @peaks.added, (frame, reading), @spell_start, @limit.blind)
+    only_the_latest_spell_is_answered(
+      old @peaks.added,
+      (frame, reading),
+      old @spell_start,
+      @spell_start,
+    )
+
+    // The only new reasons for `blind` are the spell that just ended, and the one under way.
+    prove every start: Int {
+      @has_given(start, :blind)
+        == ((old self).has_given(start, :blind)
+          or (start == old @spell_start and is_unanswered)
+          or (start == @spell_start and @next_frame - start > @limit.blind))
+    }
+  }
+}
+
+fn ends_spell_without_switch(reading: Reading) -> Bool {
+  match reading {
+    :measured(value) => not value.is_switch
+    :no_range => true
+    :clipped_low(_) | :clipped_high(_) | :unsettled => false
   }
 }
 
@@ -123,6 +155,10 @@ pub fn Judge.finding(self, length: Size?) -> Finding? {
   }
 
   var doubt = @doubt
+  if @awaits_switch {
+    doubt = doubt else Finding { reason: :blind, frame: @spell_start }
+  }
+
   if not is_covered {
     doubt = doubt else Finding { reason: :missing, frame: @next_frame }
   }

@@ -4,9 +4,12 @@ import ./verdict_model { Outcome }
 
 const strict = Limit { name: "a", channel: 1, low: -10, high: 10, first: 0, last: :end, blind: 0 }
 
-fn value_of(microvolts: Int) -> Value { Value { microvolts, range: :millivolts_20 } }
+fn value_of(microvolts: Int) -> Value {
+  Value { microvolts, range: :millivolts_20, is_switch: false }
+}
 
 const inside: Reading = :measured(value_of(0))
+const switched: Reading = :measured(Value { ..value_of(0), is_switch: true })
 
 fn judged(limit: Limit, readings: [Reading?], has_ended: Bool = true) -> Outcome {
   var judge = Judge.new(limit)
@@ -45,6 +48,15 @@ test "with nothing measured, even an allowed spell comes before a later reason" 
   ]).finding == at(0, :blind)
 }
 
+test "a switch after missing frames doesn't excuse the clip before them" {
+  expect judged(Limit { ..strict, blind: 9 }, [
+    inside,
+    :clipped_high(value_of(10)),
+    none,
+    switched,
+  ]).finding == at(1, :blind)
+}
+
 test "a window to the end is never empty, and has no end if the recording hasn't" {
   expect judged(strict, [inside]).finding is none
   expect judged(strict, []).finding == at(0, :missing)
@@ -52,17 +64,18 @@ test "a window to the end is never empty, and has no end if the recording hasn't
   expect judged(strict, [inside], has_ended: false).finding == at(1, :missing)
 }
 
-// Every kind of frame, with values on each limit and just beyond it. The first ten don't fail.
+// Every kind of frame, with values on each limit and just beyond it. The first eleven don't fail.
 const kinds: List<Reading?> = [
   :unsettled,
   :measured(value_of(10)),
   none,
   :no_range,
+  :clipped_high(value_of(10)),
+  switched,
   :measured(value_of(-10)),
   :clipped_low(none),
   :clipped_high(none),
   :clipped_low(value_of(-10)),
-  :clipped_high(value_of(10)),
   inside,
   :measured(value_of(11)),
   :measured(value_of(-11)),
@@ -92,3 +105,5 @@ test "any three frames are judged as the model judges them" { expect_model(3, ki
 test "so is any mix of five that are blind, measured, missing or without a range" {
   expect_model(5, 4)
 }
+
+test "so is any mix of four that also has settled clips and switches" { expect_model(4, 6) }

@@ -62,7 +62,12 @@ fn model_reading(samples: [Sample], settling: u8, min_settling: u8) -> Reading {
   marker = samples.filter_map(sample => sample.marker).last() else return :no_range
   count = Int(samples[samples.size - 1].count)
   step = 10.pow(Int(marker.range) + 1)
-  var settled: Value? = Value { microvolts: (count - marker.zero) * step, range: marker.range }
+  var settled: Value? = Value {
+    microvolts: (count - marker.zero) * step,
+    range: marker.range,
+    is_switch: has_switch_in_last(samples, 1),
+  }
+
   if has_switch_in_last(samples, settling) { settled = none }
   if has_switch_in_last(samples, min_settling) { settled = none }
 

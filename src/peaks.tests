@@ -4,8 +4,8 @@ fn peaks_of(readings: [Reading]) -> Peaks {
   peaks
 }
 
-const low = Value { microvolts: -20_000, range: :millivolts_200 }
-const high = Value { microvolts: -10_000, range: :volts_20 }
+const low = Value { microvolts: -20_000, range: :millivolts_200, is_switch: false }
+const high = Value { microvolts: -10_000, range: :volts_20, is_switch: false }
 
 test "a channel with nothing measured has no peaks" {
   peaks =
@@ -20,7 +20,7 @@ test "one measured reading is both peaks" {
 }
 
 test "a tie goes to the earlier frame, even on another range" {
-  same_as_high = Value { microvolts: -10_000, range: :millivolts_20 }
+  same_as_high = Value { ..high, range: :millivolts_20 }
   peaks = peaks_of([:measured(high), :measured(low), :measured(same_as_high), :measured(low)])
   expect peaks.minimum == Peak { value: low, frame: 1 }
   expect peaks.maximum == Peak { value: high, frame: 0 }

@@ -283,6 +283,23 @@ pub proof fn passed_clips_lead_to_switches(survey: Survey, file: [u8], at: Size,
   }
 
   verdicts_are_right(survey, file, at)
+  if judge.verdict(survey.length()) == :passed and window.is_settled_clip(seen, clip) {
+    settling = contents.settling_of(contents.recording_in(file), survey.min_settling)
+    next = window.frame_after_clips(seen, clip)
+    contents.recordings_are_regular(file)
+    timeline.readings_are_in_order(
+      contents.sound_blocks(file, 0),
+      judge.limit.channel - 1,
+      settling,
+    )
+    window.inside_changes_nothing(judge.limit, timeline.readings(entries, settling))
+    window.a_pass_is_earned(judge.limit, seen, survey.length(), clip)
+    prove not window.is_unanswered_clip(seen, next - 1)
+    timeline.shown_switches_are_real(entries, settling, next)
+    prove timeline.has_switch(entries, next)
+    prove window.has_frame(judge.limit, survey.length(), next)
+    prove window.is_blind_for(seen, clip, next - clip)
+  }
 }
 
 // The harm that ringing would do: a sample that's measured, or fails a limit, is never among the

@@ -102,6 +102,16 @@ test "a lost switch can't make a false peak, and each channel recovers by itself
   expect (survey.peaks[0].no_range, survey.peaks[1].no_range) == (7, 12)
 }
 
+test "a marker that repeats the range excuses a clip only after damage, where it's a switch" {
+  var samples = List.filled(66, marked(:volts_2, 0, 1))
+  samples[63] = plain(2047)
+  original = blocks_of(Setup { run: 1, channels: 1, settling: 0 }, samples)
+  (between, verdict) = each(("", Verdict.unknown), ("x", Verdict.passed))
+  file = concat([packed(original[..1]), between, packed(original[1..])])
+  limit = Limit { name: "a", channel: 1, low: 0, high: 3_000_000, first: 0, last: :end, blind: 1 }
+  expect Survey.of(file, _ => {}, [limit]).tally(verdict) == 1
+}
+
 test "a file that's cut anywhere isn't healthy" {
   file = packed(recording(pair, 128, []))
   expect Survey.of(file, _ => {}).is_healthy()

@@ -97,6 +97,7 @@ spec fn shows(entries: [Entry], at: Int, settling: u8, value: Value) -> Bool {
   entries.get(at) is some(:sample(_, sample))
     and -2047 < sample.count < 2047
     and has_settled(entries, at, settling, value.range)
+    and value.is_switch == is_switch(entries, at)
     and any marker: Marker {
       is_in_force(entries, at, marker)
         and value.range == marker.range
@@ -200,4 +201,21 @@ pub proof fn readings_are_in_order(sound: [Located], index: Size, settling: u8) 
 pub spec fn is_in_order_before(entries: [Entry], settling: u8, frame: Int) -> Bool {
   window.is_in_order(readings(entries, settling))
     and window.frame_after(readings(entries, settling)) <= frame
+}
+
+pub proof fn shown_switches_are_real(entries: [Entry], settling: u8, frame: Int) {
+  spec all = readings(entries, settling)
+
+  require window.is_in_order(all)
+
+  claim if window.shows_switch(window.reading_at(all, frame - 1), window.reading_at(all, frame)) {
+    has_switch(entries, frame)
+  }
+
+  if not entries.is_empty() {
+    earlier = entries[..entries.size - 1]
+    shown_switches_are_real(earlier, settling, frame)
+    only_a_switch_unsettles(earlier, settling)
+    switches_start_the_count(entries)
+  }
 }

@@ -49,7 +49,16 @@ pub fn Outcome.of(limit: Limit, readings: [Reading?], has_ended: Bool) -> Outcom
 
   spells = window.split_where(frame => not frame.is_blind()).filter(spell => not spell.is_empty())
   for spell in spells {
-    if spell.size > limit.blind or measured.is_empty() { doubts.push(spell[0].gives(:blind)) }
+    last_blind = spell[spell.size - 1]
+    is_settled_clip = last_blind.reading is some(:clipped_low(some(_)) | :clipped_high(some(_)))
+    next = window.first_where(frame => frame.number == last_blind.number + 1)
+    is_before_switch =
+      next is some(after) and after.reading is some(:measured(value)) and value.is_switch
+    if spell.size > limit.blind
+        or measured.is_empty()
+        or (is_settled_clip and not is_before_switch) {
+      doubts.push(spell[0].gives(:blind))
+    }
   }
 
   Outcome {

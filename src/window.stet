@@ -55,6 +55,15 @@ pub proof fn inside_adds_nothing(limit: Limit, readings: [(Size, Reading)], fram
   }
 }
 
+pub proof fn inside_changes_nothing(limit: Limit, readings: [(Size, Reading)]) {
+  claim every frame: Int {
+    reading_at(inside(limit, readings), frame)
+      == if has_frame(limit, none, frame) { reading_at(readings, frame) } else { none }
+  }
+
+  if not readings.is_empty() { inside_changes_nothing(limit, readings[..readings.size - 1]) }
+}
+
 // From here on, `seen` is the readings of a limit's channel that are inside its window.
 
 pub spec fn has_measurement(seen: [(Size, Reading)]) -> Bool {
@@ -84,6 +93,20 @@ pub spec fn starts_long_spell(seen: [(Size, Reading)], frame: Int, allowed: Int)
   not is_blind(seen, frame - 1) and is_blind_for(seen, frame, allowed + 1)
 }
 
+// Whether a spell ends here on a settled clip, and the window has no switch in the next frame.
+pub spec fn is_unanswered_clip(seen: [(Size, Reading)], frame: Int) -> Bool {
+  is_settled_clip(seen, frame)
+    and not is_blind(seen, frame + 1)
+    and not (reading_at(seen, frame + 1) is some(:measured(value)) and value.is_switch)
+}
+
+pub spec fn starts_unanswered_spell(seen: [(Size, Reading)], frame: Int) -> Bool {
+  opaque
+  not is_blind(seen, frame - 1) and any last: Size {
+    frame <= last and is_blind_for(seen, frame, last - frame) and is_unanswered_clip(seen, last)
+  }
+}
+
 // Whether a frame of the window gives this reason, where spells of `allowed` frames are excused.
 pub spec fn gives(
   limit: Limit,
@@ -100,7 +123,7 @@ pub spec fn gives(
     :clipped_low => reading is some(:clipped_low(some(value))) and value.microvolts < limit.low
     :missing => reading is none
     :no_range => reading is some(:no_range)
-    :blind => starts_long_spell(seen, frame, allowed)
+    :blind => starts_long_spell(seen, frame, allowed) or starts_unanswered_spell(seen, frame)
   }
 }
 
@@ -149,6 +172,29 @@ pub proof fn a_pass_is_earned(limit: Limit, seen: [(Size, Reading)], length: Siz
     or (reading_at(seen, frame) is some(:measured(value))
       and limit.low <= value.microvolts <= limit.high)
   claim not is_blind_for(seen, frame, limit.blind + 1)
+  claim every last: Size {
+    if frame <= last and is_blind_for(seen, frame, last - frame) {
+      not is_unanswered_clip(seen, last)
+    }
+  }
 
   if frame > limit.first { a_pass_is_earned(limit, seen, length, frame - 1) }
+}
+
+// Whether the readings alone show a switch: a settled clip is followed by a sample that's settling,
+// or that's marked as a switch.
+pub spec fn shows_switch(clip: Reading?, next: Reading?) -> Bool {
+  clip is some(:clipped_low(some(_)) | :clipped_high(some(_)))
+    and (next is some(:unsettled | :clipped_low(none) | :clipped_high(none))
+      or (next is some(:measured(value)) and value.is_switch))
+}
+
+// The first frame after `clip` that isn't a settled clip.
+pub spec fn frame_after_clips(seen: [(Size, Reading)], clip: Int) -> Int {
+  require is_in_order(seen)
+  decreases frame_after(seen) - clip
+  claim clip <= result and not is_settled_clip(seen, result)
+  claim every frame in clip..result { is_settled_clip(seen, frame) }
+
+  if is_settled_clip(seen, clip) { frame_after_clips(seen, clip + 1) } else { clip }
 }

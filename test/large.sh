@@ -22,7 +22,7 @@ test "$(grep -c ' -5.000000 20V 1500 4.990000 20V 1499 249000 250 0 750 0$' tabl
 
 # A limit for each channel and each 50 frames, which would take minutes if every sample went to
 # every limit. Each switch is one frame too blind for the odd channels. Each clip fails on 20V, and
-# is an allowed spell on 2V.
+# is unknown on 2V, since no switch follows it.
 awk 'BEGIN {
   for (frame = 0; frame < 250000; frame += 50)
     for (channel = 1; channel <= 16; channel++)
@@ -31,8 +31,9 @@ awk 'BEGIN {
 code=0
 "$PROGRAM" check large.arl limits > verdicts || code=$?
 test "$code" = 5
-grep -qx '76000 passed, 2000 failed, 2000 unknown.' verdicts
+grep -qx '74000 passed, 2000 failed, 4000 unknown.' verdicts
 test "$(grep -c 'fail  clipped low .*[13579]700$' verdicts)" = 2000
+test "$(grep -c 'unknown  *blind .*[ 02468]700$' verdicts)" = 2000
 
 # The longest settling time takes 255 samples from each of the 250 switches.
 "$PROGRAM" peaks --settling 255 large.arl | tr -s ' ' > table

@@ -63,11 +63,34 @@ proof fn switches_restart_the_count(entries: [Entry]) {
   }
 }
 
+proof fn switches_start_the_count(entries: [Entry]) {
+  claim (channel.samples_on_range(events(entries)) == 1) == is_switch(entries, entries.size - 1)
+
+  if not entries.is_empty() {
+    earlier = entries[..entries.size - 1]
+    prove every marker: Marker {
+      (channel.marker_in_force(events(earlier)) == marker)
+        == is_in_force(entries, entries.size - 2, marker)
+    } by {
+      marker_is_the_latest(earlier, marker)
+    }
+  }
+}
+
+proof fn only_a_switch_unsettles(entries: [Entry], settling: u8) {
+  spec count = channel.samples_on_range(events(entries))
+  claim if readings(entries, settling).last() is some(last)
+      and last.1 is :clipped_low(some(_)) | :clipped_high(some(_)) {
+    count == 0 or count > settling
+  }
+}
+
 proof fn latest_reading_is_true(entries: [Entry], settling: u8, value: Value) {
   claim (channel.latest_reading(events(entries), settling) == :measured(value))
     == shows(entries, entries.size - 1, settling, value)
 
   settling_is_counted(entries, settling, value.range)
+  switches_start_the_count(entries)
   prove every marker: Marker {
     (channel.marker_in_force(events(entries)) == marker)
       == is_in_force(entries, entries.size - 1, marker)
