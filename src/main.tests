@@ -779,6 +779,35 @@ test "LOW above HIGH is refused" with scenarios {
   expect outcome.exit_code == 2 and outcome.stdout == "" and outcome.stderr.contains("line 3")
 }
 
+test "a CR in a comment can't hide the limit after it" with scenarios {
+  limit_lines = "rail 2 4.9 5.1 2 end 0\n# shunt\rshunt 1 0 0.15 2 6 3\n"
+  stderr =
+    "readings: line 2 of the limits file: a comment may only have a CR at the end of its line\n"
+  expect run_check(bench(), limit_lines) == CommandResult { exit_code: 2, stderr }
+}
+
+fn short_rail() -> List<u8> {
+  owners_short_file(18, [16, 1904, 1312, 512, 514, 513], [(1, :volts_2, 0)])
+}
+
+test "a comment with a lone CR is refused, whatever the recording" with scenarios {
+  outcome = run_check(short_rail(), "rail 1 0.5 0.52 3 end 0\n# tight\rtight 1 0.5 0.513 3 end 0\n")
+  expect outcome.exit_code == 2 and outcome.stdout == "" and outcome.stderr.contains("line 2")
+}
+
+test "a comment may have a CR before its LF, or as the file's last byte" with scenarios {
+  stdout = """
+    name  channel     min V     max V  blind  verdict  reason  frame
+    rail        1  0.512000  0.514000      0     pass       -      -
+
+    1 passed, 0 failed, 0 unknown.
+    6 frames read. The file is damaged in 1 place.
+
+    """
+
+  expect_verdicts(short_rail(), "# first\r\nrail 1 0.5 0.52 3 end 0\r\n# last\r", 1, stdout)
+}
+
 // The rest of these tests are of `--settling`.
 
 test "a longer settling time keeps ringing out of the peaks" with scenarios {
@@ -799,6 +828,20 @@ test "the option never shortens the file's own settling time" with scenarios {
   (command, limit_lines) = (each("peaks in", "samples in", "check in limits"), "a 1 0 1 0 end 9")
   expect run_check(bench(), limit_lines, "{command} --settling {each(0, 1, 2)}")
     == run_check(bench(), limit_lines, command)
+}
+
+test "a shorter settling time gives no message" with scenarios {
+  stdout = """
+    channel     min V  range  frame     max V  range  frame  measured  clipped low  clipped high  unsettled  no range
+          1  0.512000     2V      3  0.514000     2V      4         3            0             0          2         1
+
+    6 frames read. The file is damaged in 1 place.
+
+    """
+
+  stderr = "readings: damage at byte 0: 1 byte skipped, no frames of this recording lost\n"
+  expect run_on(short_rail(), "peaks --settling 0 in")
+    == CommandResult { exit_code: 1, stdout, stderr }
 }
 
 test "a clipped sample among the first N fails no limit, and the next one does" with scenarios {
