@@ -106,6 +106,29 @@ test "the first bad line is named, counting every line" {
   )
 }
 
+const rail_line = "rail 2 4.9 5.1 2 end 0"
+const line_kinds: List<Text> = [rail_line, "# rails", " \t#", ""]
+const line_ends: List<Text> = ["\n", "\r\n", "\r", "\r\r\n", "\r \n", "\n\r"]
+
+// Editors disagree about whether a lone CR ends a line, so only refusing it is safe.
+test "every limit that an editor would show is read, or else the line of a lone CR is named" {
+  lines = List.filled_by(3, _ => each(line_kinds))
+  text =
+    "{rail_line}{each(line_ends)}{lines[0]}{each(line_ends)}{lines[1]}{each(line_ends)}{lines[2]}"
+  (before, after) = text.trim_suffix("\r").replace("\r\n", "\n").cut('\r')
+  if after is none {
+    expect parse(text) == List.filled(1 + lines.count(line => line == rail_line), rail)
+  } else {
+    expect parse(text) fails :bad_line(number, _) and number == before.count("\n") + 1
+  }
+}
+
+test "a comment may hold any byte but a CR or an LF" {
+  byte = u8(each(0..256))
+  if byte is '\r' | '\n' { return }
+  expect parse(concat(["#", [byte], "x", [byte], "\n", rail_line])) == [rail]
+}
+
 test "a file without limits is refused" {
   expect parse(each("", "\n", " \t\r\n# rail 2 4.9 5.1 2 end 0")) fails :no_limits
 }
