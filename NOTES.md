@@ -21,6 +21,7 @@
 15. With `--settling N`, none of the first N samples after a switch is shown as a measurement or fails a limit.
 16. Given the same file and N, `peaks`, `samples` and `check` agree about every sample.
 17. A limit passes only if every settled clip in its window is in a spell that leads on to a switch.
+18. No limit is silently left out.
 
 ## Other rules
 - FORMAT.md is the logger's format.
@@ -39,7 +40,7 @@
 - A spell that ends on a settled clip needs a switch in the very next frame, so if that frame is missing or has no range, the reason is `blind`, at the spell's first frame.
 - A missing frame or a sample with no range ends a spell. Skipped bytes alone don't, if no frame was lost and the next sample states its range.
 - The recording's last frame, for `end`, follows from its last block's number and size. If that block is empty and the one before it was lost, the last frame is a missing one.
-- In a limits file, a comment may hold any bytes, but can't follow a limit on its line. The last line needs no LF. A byte-order mark makes line 1 malformed. LIMITS can't be `-`.
+- In a limits file, a comment may hold any bytes but a lone CR, and can't follow a limit on its line. Lines are counted by LF. The last line needs no LF. A byte-order mark makes line 1 malformed. LIMITS can't be `-`.
 - `arltool pack` refuses a line that doesn't have exactly one sample for each channel, with spaces between them. It skips blank lines.
 - `arltool unpack` lists every sound block in the file's order, even one that `readings` skips. The heading is the first block's, and is the first line.
 - It writes `damage` ahead of each block that doesn't carry straight on. The first carries on if it's at byte 0 and has the number 0. A later one does if it starts where the one listed before it ended, that one was full, its number is one higher, and its run number, channels and settling time are the same. No number is one higher than the highest.

@@ -30,6 +30,7 @@ pub table Problem  | message: Str {
   bad_number       | "CHANNEL, FIRST, LAST and BLIND need 1 to 12 digits, though LAST may be end"
   low_above_high   | "LOW is above HIGH"
   first_above_last | "FIRST is above LAST"
+  lone_cr          | "a comment may only have a CR at the end of its line"
 }
 
 pub type Refusal = bad_line(number: Int, problem: Problem) | no_limits
@@ -50,14 +51,26 @@ pub fn parse(text: [u8]) -> List<Limit> {
 
   var limits = List<Limit>()
   for index, line in text.split('\n').list() {
-    fields = fields_of(line.strip_suffix("\r") else line)
-    if fields.is_empty() or fields[0].starts_with("#") { continue }
-    limit = parse_limit(fields) catch problem { fail Refusal.bad_line(index + 1, problem) }
-    limits.push(limit)
+    found = parse_line(line.strip_suffix("\r") else line) catch problem {
+      fail Refusal.bad_line(index + 1, problem)
+    }
+
+    if found is some(limit) { limits.push(limit) }
   }
 
   if limits.is_empty() { fail Refusal.no_limits }
   limits
+}
+
+// Returns none for a blank line or a comment.
+fn parse_line(line: [u8]) -> Limit? {
+  fields = fields_of(line)
+  if fields.is_empty() { return none }
+  if not fields[0].starts_with("#") { return parse_limit(fields) }
+
+  // An editor may show what follows a CR as a line of its own, and that could be a limit.
+  if line.has('\r') { fail Problem.lone_cr }
+  none
 }
 
 fn fields_of(line: [u8]) -> List<[u8]> {
