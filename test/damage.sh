@@ -219,3 +219,20 @@ done
 subject='a damage line with no end'
 { cat good.txt; printf damage; } > listing
 expect_refused 'the listing is of a damaged file'
+
+# README.md's listing ends with 503 and an LF. Cut to 50, that would be a rail at 0.49 V.
+bench=$(dirname "$0")/../examples/bench.txt
+for lost in 2 1; do
+  subject="README.md's listing without its last $lost bytes"
+  head -c $(($(wc -c < "$bench") - lost)) "$bench" > listing
+  expect_refused 'the listing is cut short'
+done
+
+subject='spaces after the last LF'
+{ cat "$bench"; printf '  '; } > listing
+expect_exit 0 ./arltool pack < listing
+./arltool pack < "$bench" | cmp - out || fail "they made a difference"
+
+subject='a damage line in a listing that is cut'
+{ echo "$heading"; echo damage; printf 50; } > listing
+expect_refused 'the listing is of a damaged file'
