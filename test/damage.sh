@@ -236,3 +236,24 @@ expect_exit 0 ./arltool pack < listing
 subject='a damage line in a listing that is cut'
 { echo "$heading"; echo damage; printf 50; } > listing
 expect_refused 'the listing is of a damaged file'
+
+# Cut a listing at every byte after its first: in the heading, markers, numbers, spaces and line
+# ends, and on both sides of a block's edge. What's packed has to be whole lines of the original.
+{
+  printf 'run 17 channels 2 settling 12\r\n[200mV,-13]1024 [2V,0]-503 \r\n\r\n'
+  yes '1 2' | head -n 62
+  printf '2047\t-2047\n \t\n  [20V,10]-15 503\n'
+} > whole.txt
+
+for size in $(seq "$(wc -c < whole.txt)"); do
+  subject="a listing that's cut to $size bytes"
+  head -c "$size" whole.txt > listing
+  head -n "$(wc -l < listing)" whole.txt > lines.txt
+  if [ "$(wc -w < listing)" = "$(wc -w < lines.txt)" ]; then
+    expect_exit 0 ./arltool pack < listing
+    ./arltool unpack < out > unpacked
+    tr -d '\r' < lines.txt | awk 'NF { $1 = $1; print }' | diff - unpacked || fail "it changed"
+  else
+    expect_refused 'the listing is cut short'
+  fi
+done
