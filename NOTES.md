@@ -22,6 +22,7 @@
 16. Given the same file and N, `peaks`, `samples` and `check` agree about every sample.
 17. A limit passes only if every settled clip in its window is in a spell that leads on to a switch.
 18. No limit is silently left out.
+19. A listing that's cut inside a number never packs as healthy.
 
 ## Other rules
 - FORMAT.md is the logger's format.
@@ -46,3 +47,4 @@
 - It writes `damage` ahead of each block that doesn't carry straight on. The first carries on if it's at byte 0 and has the number 0. A later one does if it starts where the one listed before it ended, that one was full, its number is one higher, and its run number, channels and settling time are the same. No number is one higher than the highest.
 - It writes `damage` at the end too, unless the last block listed is short and ends at the file's last byte. A file with no sound block lists just that line.
 - `arltool pack` looks for a `damage` line before anything else, so it gives that reason even if the listing has other faults, and writes nothing. Spaces around the word make no difference.
+- It next looks for a last nonblank line with no LF, so `cut short` comes before any other fault, and nothing is written then either. A blank line has only spaces, tabs and CRs.

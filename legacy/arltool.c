@@ -8,7 +8,7 @@
  *     121 -4
  *
  * A damaged file's listing also has a line `damage` wherever its blocks don't carry straight on,
- * and can't be packed.
+ * and can't be packed. Nor can a listing whose last nonblank line has no LF.
  */
 #include <ctype.h>
 #include <errno.h>
@@ -115,8 +115,16 @@ static int has_damage_line(char *text, const char *end) {
   }
 }
 
+/* Whether the last line that isn't blank has no LF, so that its last number may have lost digits. */
+static int is_cut_short(char *text, size_t size) {
+  char *last_line = text + size;
+  while (last_line > text && last_line[-1] != '\n') last_line--;
+  return !is_line_over(&last_line, text + size);
+}
+
 static void pack(char *text, const char *end) {
   if (has_damage_line(text, end)) die("the listing is of a damaged file");
+  if (is_cut_short(text, (size_t)(end - text))) die("the listing is cut short");
 
   struct arl_block block = {0};
   skip_blank_lines(&text);

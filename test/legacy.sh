@@ -11,8 +11,8 @@ printf 'run 7 channels 1 settling 2\n[2V,-3]291\n-2047\n' | ./arltool pack > tin
 head -c 20 tiny.arl | cmp - checked
 test "$(tail -c +21 tiny.arl | od -An -tx1 | tr -d ' ')" = "$checksum"
 
-# Blank lines, extra spaces, CR LF and a last line with no end make no difference.
-printf '\nrun 7 channels 1 settling 2\r\n\t[2V,-3] 291 \r\n\r\n-2047' | ./arltool pack | cmp - tiny.arl
+# Blank lines, extra spaces, CR LF and a blank last line with no end make no difference.
+printf '\nrun 7 channels 1 settling 2\r\n\t[2V,-3] 291 \r\n\r\n-2047\n \t\r' | ./arltool pack | cmp - tiny.arl
 
 ./arltool pack < "$project/examples/bench.txt" | ./arltool unpack | cmp - "$project/examples/bench.txt"
 
