@@ -1,0 +1,43 @@
+#!/bin/sh
+# Tests that many short windows take the built program, $PROGRAM, about as long as one long one.
+set -eu
+cc -O2 -o arltool "$(dirname "$0")/.."/legacy/*.c
+
+fail() {
+  echo "$subject: $1"
+  exit 1
+}
+
+# Checks steady.arl against the file limits, and expects this exit code and these tallies. It sets
+# `ms` to the processor time that took, which other work on the machine affects less than the clock.
+time_check() {
+  (
+    code=0
+    "$PROGRAM" check steady.arl limits > verdicts || code=$?
+    times > spent
+    [ "$code" = "$1" ] || fail "it exited with $code"
+    grep -qxF "$2" verdicts || fail "$(tail -n 2 verdicts)"
+  )
+  ms=$(awk -F '[ms ]+' 'NR == 2 { printf "%d", (($1 + $3) * 60 + $2 + $4) * 1000 }' spent)
+}
+
+# Makes a recording of this many frames, and times one limit over all of it.
+record() {
+  subject="one limit on $1 frames"
+  { echo 'run 1 channels 1 settling 0'; echo '[2V,0]500'; yes 500 | head -n $(($1 - 1)); } |
+    ./arltool pack > steady.arl
+  echo 'all 1 0 1 0 end 0' > limits
+  time_check 0 '1 passed, 0 failed, 0 unknown.'
+  one_limit_ms=$ms
+}
+
+# The extra second is for reading the limits and printing their rows.
+expect_quick() {
+  time_check "$@"
+  [ "$ms" -le $((2 * one_limit_ms + 1000)) ] || fail "$ms ms, but one limit took $one_limit_ms"
+}
+
+record 57000000
+subject='a sweep of 100 MB'
+seq 0 500 56999999 | awk '{ print "step 1 0 1", $1, $1 + 499, 0 }' > limits
+expect_quick 0 '114000 passed, 0 failed, 0 unknown.'
