@@ -11,40 +11,87 @@ const shift_frames = 256
 
 pub type Panel {
   pub readonly judges: List<Judge>,
-  shift: Int = -1,
-
-  // For each channel, the positions of its judges whose windows reach into this shift.
-  on_duty: List<List<Size>> = [],
+  rosters: List<Roster>,  // one for each channel
   pub readonly limits: ProofOnly<List<Limit>>,
+  pub readonly latest_frame: ProofOnly<Size> = proof_only(0),
 }
   claim @judges.size == @limits.size and every at, judge in @judges { judge.limit == @limits[at] }
-  claim if @shift >= 0 { is_roster(@on_duty, @limits, @shift * shift_frames) }
+  claim @rosters.size == max_channels
+  claim every index, roster in @rosters { roster.is_right(@limits, index + 1, @latest_frame) }
 
-// Whether each limit that's needed in a shift is listed once, and only under its own channel.
-spec fn is_roster(on_duty: [List<Size>], limits: [Limit], first_frame: Int) -> Bool {
-  on_duty.size == max_channels
-    and (every index, listed in on_duty {
-      every place, at in listed {
-        at < limits.size
-          and limits[at].channel == index + 1
-          and every before in 0..place { listed[before] < at }
-      }
-    })
+// The positions of one channel's judges. Each waits until its window is near, is on duty until
+// that's over, and is then dropped.
+data Roster {
+  waiting: List<Size>,  // The window that starts first is at the end.
+  on_duty: List<Size> = [],
+  next_shift: Int = 0,
+}
+
+// Whether each of the channel's limits that's needed from `frame` on is listed once, and is on duty
+// if it's needed before the next shift.
+spec fn Roster.is_right(self, limits: [Limit], channel: Int, frame: Int) -> Bool {
+  (every at in @waiting { at < limits.size and limits[at].channel == channel })
+    and (every at in @on_duty { at < limits.size and limits[at].channel == channel })
+    and @waiting.all_distinct(at => at)
+    and @on_duty.all_distinct(at => at)
+    and (every at in @on_duty { not @waiting.has(at) })
+    and @waiting.sorted((a, b) => limits[a].first > limits[b].first)
     and every at, limit in limits {
-      every frame in first_frame..first_frame + shift_frames {
-        if window.has_frame(limit, none, frame) { on_duty[limit.channel - 1].has(at) }
+      if limit.channel == channel and (limit.last is not :frame(last) or frame <= last) {
+        @on_duty.has(at) or (@waiting.has(at) and @next_shift <= limit.first)
       }
     }
 }
 
-pub fn Panel.new(limits: [Limit]) -> Panel {
-  claim result.limits == limits and every judge in result.judges { judge.peaks.added.is_empty() }
+fn Roster.new(limits: [Limit], channel: Int) -> Roster {
+  claim result.is_right(limits, channel, 0)
 
-  Panel { judges: limits.map(limit => Judge.new(limit)), limits: proof_only(limits) }
+  var waiting = List<Size>()
+  for at, limit in limits {
+    invariant waiting.all_distinct(listed => listed) and every listed in waiting { listed < at }
+
+    if limit.channel == channel { waiting.push(at) }
+  }
+
+  spec unsorted = waiting
+  waiting.sort_by_int(at => -limits[at].first)
+  proof permutation_distinct(waiting, unsorted, at => at)
+  Roster { waiting }
 }
 
+// This never looks through all of the judges, since a long recording has very many shifts.
+fn Roster.begin_shift(edit self, judges: [Judge], frame: Size, channel: ProofOnly<Int>) {
+  spec limits = judges.map(judge => judge.limit)
+  proved require @is_right(limits, channel, frame)
+  claim @is_right(limits, channel, frame) and frame < @next_shift
+
+  last_frame = frame + shift_frames - 1
+  while @waiting.last() is some(at) and judges[at].limit.first <= last_frame {
+    invariant @is_right(limits, channel, frame)
+
+    @on_duty.push(at)
+    _ = @waiting.pop()
+  }
+
+  @on_duty.retain(at => judges[at].limit.last is not :frame(last) or frame <= last)
+  @next_shift = last_frame + 1
+}
+
+pub fn Panel.new(limits: [Limit]) -> Panel {
+  claim result.limits == limits and every judge in result.judges { judge.peaks.added.is_empty() }
+  claim result.latest_frame == 0
+
+  Panel {
+    judges: limits.map(limit => Judge.new(limit)),
+    rosters: List.filled_by(max_channels, index => Roster.new(limits, index + 1)),
+    limits: proof_only(limits),
+  }
+}
+
+// Readings have to be added in the order of their frames.
 pub fn Panel.add(edit self, channel: ChannelNumber, frame: Size, reading: Reading) {
-  claim @limits == old @limits
+  proved require @latest_frame <= frame
+  claim @limits == old @limits and @latest_frame == frame
   claim every at, judge in @judges {
     judge.peaks.added
       == if judge.limit.channel == channel and window.has_frame(judge.limit, none, frame) {
@@ -54,13 +101,12 @@ pub fn Panel.add(edit self, channel: ChannelNumber, frame: Size, reading: Readin
       }
   }
 
-  shift = frame / shift_frames
-  if shift != @shift {
-    @on_duty = roster(@judges, shift * shift_frames)
-    @shift = shift
+  @latest_frame = proof_only(frame)
+  if frame >= @rosters[channel - 1].next_shift {
+    @rosters[channel - 1].begin_shift(@judges, frame, proof_only(channel))
   }
 
-  listed = @on_duty[channel - 1]
+  listed = @rosters[channel - 1].on_duty
   for done, at in listed {
     invariant every other, judge in @judges {
       judge.peaks.added
@@ -73,21 +119,4 @@ pub fn Panel.add(edit self, channel: ChannelNumber, frame: Size, reading: Readin
 
     @judges[at].add(frame, reading)
   }
-}
-
-fn roster(judges: [Judge], first_frame: Size) -> List<List<Size>> {
-  spec limits = judges.map(judge => judge.limit)
-  claim is_roster(result, limits, first_frame)
-
-  var on_duty = List.filled(max_channels, List<Size>())
-  for at, judge in judges {
-    // Positions are added in order, so no judge is listed twice.
-    invariant is_roster(on_duty, limits[..at], first_frame)
-
-    if judge.limit.overlaps(first_frame, first_frame + shift_frames - 1) {
-      on_duty[judge.limit.channel - 1].push(at)
-    }
-  }
-
-  on_duty
 }

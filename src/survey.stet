@@ -70,6 +70,7 @@ pub fn Survey.of<E>(
     invariant survey.recording == contents.without_strays(seen)
     invariant survey.gaps == contents.gaps_among(survey.recording)
     invariant survey.is_up_to_date() and survey.frames == contents.frames_in(survey.recording)
+    invariant survey.panel.latest_frame <= survey.sequence.next_number * 64
 
     spec seen = seen + [found]
     if survey.admit(found) { survey.read_block(found.block, visit) }
@@ -128,6 +129,7 @@ fn Survey.admit(edit self, found: Located) -> Bool {
   proved require @is_up_to_date()
   claim if result { @is_at(0, 0) } else { identical(self, old self) }
   claim if result { @sequence.setup == found.block.setup }
+  claim @panel.latest_frame == old @panel.latest_frame
   claim @frames == old @frames
   claim @panel.limits == old @panel.limits and @min_settling == old @min_settling
   claim result == contents.continues(old @recording, found.block)
@@ -166,6 +168,8 @@ fn Survey.admit(edit self, found: Located) -> Bool {
 fn Survey.read_block<E>(edit self, block: Block, visit: fn(Row) fails E) {
   require @sequence.setup == block.setup
   proved require @recording.last()?.block == block and block.has_whole_frames() and @is_at(0, 0)
+  proved require @panel.latest_frame <= block.first_frame()
+  claim @panel.latest_frame <= block.first_frame() + 64
   claim @panel.limits == old @panel.limits and @min_settling == old @min_settling
   claim @recording == old @recording and @gaps == old @gaps
   claim if succeeds { @is_up_to_date() and @frames == old @frames + block.frames() }
@@ -176,11 +180,11 @@ fn Survey.read_block<E>(edit self, block: Block, visit: fn(Row) fails E) {
     spec left = block.samples[done * block.setup.channels..]
 
     invariant 0 <= done <= block.frames() and @is_at(done, 0)
-    invariant @frames == old @frames + done
+    invariant @frames == old @frames + done and @panel.latest_frame <= frame
     invariant _rest.remaining() == left.chunks(block.setup.channels).remaining()
 
     for index, sample in samples {
-      invariant @is_at(done, index)
+      invariant @is_at(done, index) and @panel.latest_frame <= frame
 
       proof timeline.grows_by_one_sample(@recording, index, done)
       reading = @read_sample(index, frame, sample, proof_only(done))
@@ -200,10 +204,10 @@ fn Survey.read_sample(
   offset: ProofOnly<Int>,
 ) -> Reading {
   require index < @channels.size
-  proved require @is_at(offset, index)
+  proved require @is_at(offset, index) and @panel.latest_frame <= frame
   proved require timeline.partway(@recording, index, offset + 1)
     == timeline.partway(@recording, index, offset) + [:sample(frame, sample)]
-  claim @is_at(offset, index + 1)
+  claim @is_at(offset, index + 1) and @panel.latest_frame <= frame
   claim @panel.limits == old @panel.limits and @min_settling == old @min_settling
   claim @recording == old @recording and @gaps == old @gaps and @frames == old @frames
 
