@@ -68,12 +68,13 @@ pub fn Judge.add(edit self, frame: Size, reading: Reading) {
 
   if not @limit.overlaps(frame, frame) { return }
 
-  is_unanswered = @awaits_switch and (frame > @next_frame or ends_spell_without_switch(reading))
-  if is_unanswered {
-    @doubt = @doubt else Finding { reason: :blind, frame: @spell_start }
-  }
+  if @awaits_switch {
+    if frame > @next_frame or ends_spell_without_switch(reading) {
+      @doubt = @doubt else Finding { reason: :blind, frame: @spell_start }
+    }
 
-  @awaits_switch = reading is :clipped_low(some(_)) | :clipped_high(some(_))
+    @awaits_switch = false
+  }
 
   @peaks.add(frame, reading)
   if @breach is none and breach_of(@limit, reading) is some(reason) {
@@ -93,6 +94,7 @@ pub fn Judge.add(edit self, frame: Size, reading: Reading) {
       @spell_start = @next_frame
     }
     :clipped_low(_) | :clipped_high(_) | :unsettled => {
+      @awaits_switch = reading is :clipped_low(some(_)) | :clipped_high(some(_))
       spell = @next_frame - @spell_start
       @longest_spell = max(@longest_spell, spell)
       if spell > @limit.blind {
@@ -115,7 +117,8 @@ pub fn Judge.add(edit self, frame: Size, reading: Reading) {
     prove every start: Int {
       @has_given(start, :blind)
         == ((old self).has_given(start, :blind)
-          or (start == old @spell_start and is_unanswered)
+          or (start == old @spell_start
+            and window.is_unanswered_clip(@peaks.added, old @next_frame - 1))
           or (start == @spell_start and @next_frame - start > @limit.blind))
     }
   }
