@@ -138,8 +138,7 @@ test "bytes after the last block are damage" with scenarios {
 test "a second recording in the file is skipped and reported" with scenarios {
   outcome = run_on(healthy() + healthy(), "peaks in")
   expect outcome.exit_code == 1 and outcome.stdout.contains("5 frames read.")
-  expect outcome.stderr
-    == "readings: damage at byte 40: 40 bytes skipped, no frames of this recording lost\n"
+  expect outcome.stderr == "readings: damage at byte 40: 40 bytes skipped, 1 sound block not read\n"
 }
 
 test "a missing file exits with 2" with scenarios {
@@ -270,6 +269,86 @@ test "a channel has no range until its first marker, which isn't damage" with sc
 
   expect_damaged(owners_file(original), "samples in", stdout)
   expect run_on(packed(original), "samples in") == CommandResult { stdout }
+}
+
+test "the damage report says how many sound blocks an early one cost" with scenarios {
+  samples =
+    List.filled_by(453, at => if at % 64 == 0 { marked(:volts_2, 0, 500) } else { plain(500) })
+  original = blocks_of(Setup { run: 1, channels: 1, settling: 0 }, samples)
+  file = packed([0, 5, 1, 2, 3, 4, 6, 7].map(number => original[number]))
+  stdout = """
+    channel     min V  range  frame     max V  range  frame  measured  clipped low  clipped high  unsettled  no range
+          1  0.500000     2V      0  0.500000     2V      0       197            0             0          0         0
+
+    197 frames read. The file is damaged in 2 places.
+
+    """
+
+  stderr = """
+    readings: damage at byte 117: 0 bytes skipped, frames 64 to 319 lost
+    readings: damage at byte 234: 468 bytes skipped, 4 sound blocks not read
+
+    """
+
+  expect run_on(file, "peaks in") == CommandResult { exit_code: 1, stdout, stderr }
+}
+
+// A full block, with one sample before its first marker and then 63 of 0.512 V.
+fn half_a_volt() -> List<Sample> {
+  var samples = List.filled(64, plain(512))
+  samples[0] = plain(16)
+  samples[1] = marked(:volts_2, 0, 512)
+  samples
+}
+
+test "sound blocks after the recording's end are counted, with junk between them" with scenarios {
+  file = [
+    owners_block(884, 2, [plain(16), marked(:volts_2, 0, 514), plain(513)]),
+    owners_block(884, 0, half_a_volt()),
+    owners_block(884, 1, half_a_volt()),
+  ].flat_map(block => owners_file([block]))
+
+  stdout = """
+    channel     min V  range  frame     max V  range  frame  measured  clipped low  clipped high  unsettled  no range
+          1  0.513000     2V    130  0.514000     2V    129         2            0             0          0         1
+
+    3 frames read. The file is damaged in 2 places.
+
+    """
+
+  stderr = """
+    readings: damage at byte 0: 1 byte skipped, frames 0 to 127 lost
+    readings: damage at byte 26: 236 bytes skipped, 2 sound blocks not read
+
+    """
+
+  expect run_on(file, "peaks in") == CommandResult { exit_code: 1, stdout, stderr }
+}
+
+test "another run's block is counted, and the lost frames follow" with scenarios {
+  other = owners_block(64, 0, [plain(16), marked(:volts_2, 0, 1904), plain(1312)])
+  file = owners_file([owners_block(65, 0, half_a_volt())]) + owners_file([other])
+  stdout = """
+    channel     min V  range  frame     max V  range  frame  measured  clipped low  clipped high  unsettled  no range
+          1  0.512000     2V      1  0.512000     2V      1        63            0             0          0         1
+
+    64 frames read. The file is damaged in 2 places.
+
+    """
+
+  stderr = """
+    readings: damage at byte 0: 1 byte skipped, no frames of this recording lost
+    readings: damage at byte 118: 26 bytes skipped, 1 sound block not read, any frames from 64 on lost
+
+    """
+
+  expect run_on(file, "peaks in") == CommandResult { exit_code: 1, stdout, stderr }
+}
+
+test "the number of sound blocks has commas" with scenarios {
+  empty = packed([owners_block(1, 0, [])])
+  expect run_on(List.filled(1201, empty).join([]), "peaks in").stderr
+    == "readings: damage at byte 16: 19,200 bytes skipped, 1,200 sound blocks not read\n"
 }
 
 // What follows writes out the model's answers, without any of the program's own formatting.
