@@ -351,6 +351,42 @@ test "the number of sound blocks has commas" with scenarios {
     == "readings: damage at byte 16: 19,200 bytes skipped, 1,200 sound blocks not read\n"
 }
 
+type BlockNumber = u32 where it <= 4
+type Piece = full(BlockNumber) | short(BlockNumber) | foreign(BlockNumber) | corrupt | junk
+
+fn bytes_of(piece: Piece) -> List<u8> {
+  match piece {
+    :full(number) => packed([owners_block(1, number, five_volts())])
+    :short(number) => packed([owners_block(1, number, [plain(1)])])
+    :foreign(number) => packed([owners_block(2, number, five_volts())])
+    :corrupt => concat([bytes_of(:full(0))[..116], "?"])
+    :junk => concat(["junk"])
+  }
+}
+
+// This goes by the bytes that each line names, so it needn't know which blocks are read.
+test "each line of damage counts the sound blocks in its bytes, however they're arranged" (
+  pieces: [Piece; 8],
+) with scenarios {
+  var file = List<u8>(), block_starts = List<Int>()
+  for piece in pieces {
+    if piece is not :corrupt | :junk { block_starts.push(file.size) }
+    file.extend(bytes_of(piece))
+  }
+
+  for line in run_on(file, "peaks in").stderr.lines() {
+    numbers = line.replace(",", "").replace(":", "").words().filter_map(word => word.to_int())
+    (start, end) = (numbers[0], numbers[0] + numbers[1])
+    skipped = block_starts.count(at => start <= at < end)
+    if skipped == 0 {
+      expect not line.contains("sound")
+    } else {
+      expect line.contains("skipped, {skipped.with_noun("sound block")} not read")
+      expect not line.contains("no frames")
+    }
+  }
+}
+
 // What follows writes out the model's answers, without any of the program's own formatting.
 
 fn volts(microvolts: Int) -> Text {
