@@ -36,6 +36,7 @@
 - Of equal peaks, the earliest is shown. A channel with nothing measured shows `-`.
 - Any skipped byte is damage, and makes every channel forget its range, even if no frame was lost.
 - Blocks are judged in the file's order, even where one misplaced block costs the rest. The first sound block says which recording a file holds. A block is skipped as damage if it has another run number, channel count or settling time, if its number isn't above the last accepted one's, or if it comes after the recording's last block. That goes by the settling time in its header, whatever `--settling` says.
+- A line of damage counts the sound blocks in its bytes that `arltool unpack` lists, so not one that's inside another. If there are any, it never says `no frames of this recording lost`, even if they only repeat blocks that were read.
 - Frames keep their original numbers after damage. An empty file is damaged, since it has no last block.
 - A settled sample that's clipped high can only fail HIGH, and one that's clipped low only LOW. Either is part of a spell, whether or not it fails.
 - A spell that ends on a settled clip needs a switch in the very next frame, so if that frame is missing or has no range, the reason is `blind`, at the spell's first frame.

@@ -9,6 +9,7 @@ part proofs/contents
 // The sound blocks that the unpacker finds, from byte `from` on.
 pub spec fn sound_blocks(file: [u8], from: Size) -> [Located] {
   decreases file.size - from
+  claim result.size <= max(file.size - from, 0)
 
   found = unpack.next_block(file, from) else return []
   [found] + sound_blocks(file, found.end)
@@ -85,40 +86,74 @@ pub spec fn is_after_damage(earlier: [Located], found: Located) -> Bool {
   found.start != end_of(earlier) or found.block.number != number_after(earlier)
 }
 
-// The damage before each of a recording's blocks.
-pub spec fn gaps_among(recording: [Located]) -> [Gap] {
-  last = recording.last() else return []
-  earlier = recording[..recording.size - 1]
-  if not is_after_damage(earlier, last) { return gaps_among(earlier) }
+// How many of the file's sound blocks, of any run, lie within the bytes in `start..end`.
+pub spec fn blocks_within(file: [u8], start: Int, end: Int) -> Int {
+  claim 0 <= result <= file.size
 
-  (expected, number) = (number_after(earlier), last.block.number)
-  loss: Loss = if expected < number { :frames(expected * 64, number * 64 - 1) } else { :nothing }
-  gaps_among(earlier) + [Gap { start: end_of(earlier), end: last.start, loss }]
+  sound_blocks(file, 0).count(found => start <= found.start and found.end <= end)
 }
 
-pub spec fn gaps_in(recording: [Located], file_size: Size) -> [Gap] {
+pub spec fn gap_before(earlier: [Located], found: Located, strays: Size) -> Gap {
+  (expected, number) = (number_after(earlier), found.block.number)
+  loss: Loss = if expected < number { :frames(expected * 64, number * 64 - 1) } else { :nothing }
+  Gap { start: end_of(earlier), end: found.start, strays, loss }
+}
+
+// The damage before each of a recording's blocks.
+pub spec fn gaps_among(file: [u8], recording: [Located]) -> [Gap] {
+  last = recording.last() else return []
+  earlier = recording[..recording.size - 1]
+  if not is_after_damage(earlier, last) { return gaps_among(file, earlier) }
+
+  strays = blocks_within(file, end_of(earlier), last.start)
+  gaps_among(file, earlier) + [gap_before(earlier, last, strays)]
+}
+
+pub spec fn gaps_in(file: [u8], recording: [Located]) -> [Gap] {
   has_ended = recording.last() is some(last) and not is_full(last.block)
-  if has_ended and end_of(recording) == file_size { return gaps_among(recording) }
+  if has_ended and end_of(recording) == file.size { return gaps_among(file, recording) }
 
   loss: Loss = if has_ended { :nothing } else { :frames_from(number_after(recording) * 64) }
-  gaps_among(recording) + [Gap { start: end_of(recording), end: file_size, loss }]
+  strays = blocks_within(file, end_of(recording), file.size)
+  gaps_among(file, recording) + [Gap { start: end_of(recording), end: file.size, strays, loss }]
+}
+
+// Reading on from `offset`, the count grows by one at the next block, and not before it.
+pub proof fn blocks_are_counted_once(file: [u8], seen: [Located], offset: Size, start: Size) {
+  spec next = unpack.next_block(file, offset)
+
+  require seen + sound_blocks(file, offset) == sound_blocks(file, 0)
+  require start <= offset <= file.size, every found in seen { found.end <= offset }
+
+  claim blocks_within(file, start, next?.start else file.size) == blocks_within(file, start, offset)
+  claim if next is some(found) {
+    blocks_within(file, start, found.end) == blocks_within(file, start, offset) + 1
+  }
+
+  sound_blocks_are_in_order(file, offset)
+  if next is some(found) { sound_blocks_are_in_order(file, found.end) }
+}
+
+pub proof fn no_block_is_empty(file: [u8]) {
+  claim every offset: Size { blocks_within(file, offset, offset) == 0 }
+
+  sound_blocks_are_in_order(file, 0)
 }
 
 // The harm that a missed gap would do: a file has no gaps only if it's whole. And so that refusing
 // every file won't do, a whole one has none.
 pub proof fn only_whole_files_have_no_gaps(file: [u8]) {
-  claim gaps_in(recording_in(file), file.size).is_empty()
-    == is_whole(sound_blocks(file, 0), file.size)
+  claim gaps_in(file, recording_in(file)).is_empty() == is_whole(sound_blocks(file, 0), file.size)
 
   sound_blocks_are_in_order(file, 0)
-  unbroken_means_no_gaps(sound_blocks(file, 0))
+  unbroken_means_no_gaps(file, sound_blocks(file, 0))
 }
 
 // No byte is dropped in silence: each is in one of the recording's blocks, or in a gap.
-pub proof fn every_byte_is_accounted_for(recording: [Located], file_size: Size, offset: Size) {
-  require offset < file_size
+pub proof fn every_byte_is_accounted_for(file: [u8], recording: [Located], offset: Size) {
+  require offset < file.size
   claim (any found in recording { found.start <= offset < found.end })
-    or any gap in gaps_in(recording, file_size) { gap.start <= offset < gap.end }
+    or any gap in gaps_in(file, recording) { gap.start <= offset < gap.end }
 }
 
 pub spec fn bytes_of(file: [u8], sound: [Located]) -> [u8] {

@@ -440,10 +440,17 @@ fn expected_table(expected: Case) -> List<Text> {
 
 fn expected_complaint(gap: Gap) -> Text {
   skipped = (gap.end - gap.start).with_noun("byte")
-  "readings: damage at byte {gap.start}: {skipped} skipped, " + match gap.loss {
-    :nothing => "no frames of this recording lost\n"
-    :frames(first, last) => "frames {first} to {last} lost\n"
-    :frames_from(first) => "any frames from {first} on lost\n"
+  unread: Text = if gap.strays == 0 {
+    ""
+  } else {
+    ", {gap.strays.with_noun("sound block")} not read"
+  }
+
+  "readings: damage at byte {gap.start}: {skipped} skipped{unread}" + match gap.loss {
+    :nothing if gap.strays > 0 => "\n"
+    :nothing => ", no frames of this recording lost\n"
+    :frames(first, last) => ", frames {first} to {last} lost\n"
+    :frames_from(first) => ", any frames from {first} on lost\n"
   }
 }
 

@@ -101,7 +101,7 @@ fn model_rows(original: [Block], fates: [Fate], min_settling: u8) -> List<Row> {
 
 // The damage is whatever lies around the first intact copy of each block.
 fn model_gaps(original: [Block], fates: [Fate]) -> List<Gap> {
-  var gaps = List<Gap>(), offset: Size = 0, good_until: Size = 0, first_lost = 0
+  var gaps = List<Gap>(), offset: Size = 0, good_until: Size = 0, first_lost = 0, strays = 0
   for number, block in original {
     if not is_lost(fates[number]) {
       start = offset + if fates[number] == :after_noise { noise.size } else { 0 }
@@ -112,19 +112,21 @@ fn model_gaps(original: [Block], fates: [Fate]) -> List<Gap> {
       }
 
       if good_until < start or loss != :nothing {
-        gaps.push(Gap { start: good_until, end: start, loss })
+        gaps.push(Gap { start: good_until, end: start, strays, loss })
       }
 
       good_until = start + packed([block]).size
       first_lost = number + 1
+      strays = 0
     }
 
+    if fates[number] is :repeated | :from_other_run { strays += 1 }
     offset += damaged(block, fates[number]).size
   }
 
   loss: Loss = if first_lost < original.size { :frames_from(first_lost * 64) } else { :nothing }
   if good_until < offset or loss != :nothing {
-    gaps.push(Gap { start: good_until, end: offset, loss })
+    gaps.push(Gap { start: good_until, end: offset, strays, loss })
   }
 
   gaps

@@ -94,11 +94,17 @@ pub fn sample_line(row: Row) -> Text {
 }
 
 pub fn describe_gap(gap: Gap) -> Text {
-  loss = match gap.loss {
-    :nothing => "no frames of this recording lost"
-    :frames(first, last) => "frames {first} to {last} lost"
-    :frames_from(first) => "any frames from {first} on lost"
+  var parts: List<Text> = ["{(gap.end - gap.start).with_noun("byte", "bytes")} skipped"]
+  if gap.strays > 0 {
+    parts.push("{gap.strays.with_noun("sound block", "sound blocks")} not read")
   }
 
-  "damage at byte {gap.start}: {(gap.end - gap.start).with_noun("byte", "bytes")} skipped, {loss}"
+  match gap.loss {
+    // Sound blocks may hold frames that another line calls lost.
+    :nothing => if gap.strays == 0 { parts.push("no frames of this recording lost") }
+    :frames(first, last) => parts.push("frames {first} to {last} lost")
+    :frames_from(first) => parts.push("any frames from {first} on lost")
+  }
+
+  "damage at byte {gap.start}: {parts.join(", ")}"
 }

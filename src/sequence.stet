@@ -2,8 +2,9 @@
 // missing, repeated or left over from another run.
 import ./blocks { Block, Located, Setup, frames_per_block }
 
-// One stretch of damage, in which the file's bytes in `start..end` were skipped.
-pub data Gap { start: Size, end: Size, loss: Loss }
+// One stretch of damage, in which the file's bytes in `start..end` were skipped. `strays` is how
+// many sound blocks they hold.
+pub data Gap { start: Size, end: Size, strays: Size, loss: Loss }
 
 pub type Loss =
   | nothing
@@ -20,6 +21,9 @@ pub type Sequence {
 
   // The recording's frames, including lost ones. It's unknown until the last block comes.
   pub readonly length: Size? = none,
+
+  // The sound blocks that have been skipped since `end`.
+  pub readonly strays: Size = 0,
 }
 
 pub fn Sequence.new() -> Sequence { Sequence {} }
@@ -37,17 +41,23 @@ pub fn Sequence.place(edit self, found: Located) -> Placement {
     == (result is not :stray and found.start == old @end and block.number == old @next_number)
 
   claim if result is :stray {
-    self == old self
+    self == Sequence { ..old self, strays: @strays } and @strays == old @strays + 1
   } else {
     @setup == block.setup
       and @end == found.end
+      and @strays == 0
       and @next_number == block.number + 1
       and @has_ended() == (block.samples.size < 64 * block.setup.channels)
       and if @length is some(frames) { frames == block.number * 64 + block.frames() }
   }
 
-  if @is_stray(found.block) { return :stray }
+  if @is_stray(found.block) {
+    @strays += 1
+    return :stray
+  }
+
   gap = @gap_before(found)
+  @strays = 0
   @setup = found.block.setup
   @end = found.end
   @next_number = Int(found.block.number) + 1
@@ -71,7 +81,7 @@ fn Sequence.gap_before(self, found: Located) -> Gap? {
     :nothing
   }
 
-  Gap { start: @end, end: found.start, loss }
+  Gap { start: @end, end: found.start, strays: @strays, loss }
 }
 
 // Returns the damage after the last block that was accepted.
@@ -82,6 +92,7 @@ pub fn Sequence.final_gap(self, file_size: Size) -> Gap? {
   Gap {
     start: @end,
     end: file_size,
+    strays: @strays,
     loss: if @has_ended() { :nothing } else { :frames_from(@next_frame()) },
   }
 }

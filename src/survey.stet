@@ -63,20 +63,26 @@ pub fn Survey.of<E>(
   }
 
   proof contents.only_whole_files_have_no_gaps(file)
+  proof contents.no_block_is_empty(file)
   var survey = Survey { min_settling, panel: Panel.new(limits) }, offset: Size = 0
   spec var seen: [Located] = []
   while unpack.next_block(file, offset) is some(found) {
     invariant seen + contents.sound_blocks(file, offset) == contents.sound_blocks(file, 0)
     invariant survey.recording == contents.without_strays(seen)
-    invariant survey.gaps == contents.gaps_among(survey.recording)
+    invariant survey.gaps == contents.gaps_among(file, survey.recording)
+    invariant survey.sequence.strays == contents.blocks_within(file, survey.sequence.end, offset)
+    invariant survey.sequence.end <= offset <= file.size
+    invariant every earlier in seen { earlier.end <= offset }
     invariant survey.is_up_to_date() and survey.frames == contents.frames_in(survey.recording)
     invariant survey.panel.latest_frame <= survey.sequence.next_number * 64
 
+    proof contents.blocks_are_counted_once(file, seen, offset, survey.sequence.end)
     spec seen = seen + [found]
     if survey.admit(found) { survey.read_block(found.block, visit) }
     offset = found.end
   }
 
+  proof contents.blocks_are_counted_once(file, seen, offset, survey.sequence.end)
   if survey.sequence.final_gap(file.size) is some(gap) { survey.gaps.push(gap) }
   survey
 }
@@ -85,7 +91,7 @@ pub fn Survey.of<E>(
 pub spec fn Survey.describes(self, file: [u8]) -> Bool {
   recording = contents.recording_in(file)
   settling = contents.settling_of(recording, @min_settling)
-  @gaps == contents.gaps_in(recording, file.size)
+  @gaps == contents.gaps_in(file, recording)
     and @frames == contents.frames_in(recording)
     and contents.has_length(recording, @length())
     and @peaks.size == (recording.last()?.block.setup.channels else 0)
@@ -127,16 +133,25 @@ pub fn Survey.tally(self, verdict: Verdict) -> Size {
 // Returns whether the block is part of the recording, and if so gets the channels ready for it.
 fn Survey.admit(edit self, found: Located) -> Bool {
   proved require @is_up_to_date()
-  claim if result { @is_at(0, 0) } else { identical(self, old self) }
+  claim if result {
+    @is_at(0, 0)
+  } else {
+    identical(self, Survey { ..old self, sequence: @sequence })
+  }
+
+  claim @sequence.strays == if result { 0 } else { old @sequence.strays + 1 }
   claim if result { @sequence.setup == found.block.setup }
   claim @panel.latest_frame == old @panel.latest_frame
   claim @frames == old @frames
   claim @panel.limits == old @panel.limits and @min_settling == old @min_settling
   claim result == contents.continues(old @recording, found.block)
   claim @recording == if result { old @recording + [found] } else { old @recording }
-  claim if old @gaps == contents.gaps_among(old @recording) {
-    @gaps == contents.gaps_among(@recording)
-  }
+  claim @gaps
+    == if result and contents.is_after_damage(old @recording, found) {
+      old @gaps + [contents.gap_before(old @recording, found, old @sequence.strays)]
+    } else {
+      old @gaps
+    }
 
   // If any byte or block was skipped, that's reported, and no channel keeps its range.
   spec is_next =

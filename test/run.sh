@@ -60,7 +60,7 @@ expect_text err 'damage at byte 0: 399 bytes skipped, frames 0 to 63 lost'
 { echo 'run 8 channels 1 settling 0'; echo '[2V,0]1'; yes 1 | head -n 63; } | ./arltool pack > other.arl
 { head -c 117 other.arl; cat bench.arl; } > mixed.arl
 expect_exit 1 "$PROGRAM" peaks mixed.arl
-expect_text err "damage at byte 117: $(($(wc -c < bench.arl))) bytes skipped, any frames from 64 on lost"
+expect_text err "damage at byte 117: $(($(wc -c < bench.arl))) bytes skipped, 1 sound block not read, any frames from 64 on lost"
 tail -c +118 mixed.arl | expect_exit 0 "$PROGRAM" peaks -
 "$PROGRAM" peaks bench.arl | cmp - out
 

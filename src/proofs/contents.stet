@@ -13,16 +13,16 @@ proof fn sound_blocks_are_in_order(file: [u8], from: Size) {
   if unpack.next_block(file, from) is some(found) { sound_blocks_are_in_order(file, found.end) }
 }
 
-proof fn unbroken_means_no_gaps(sound: [Located]) {
+proof fn unbroken_means_no_gaps(file: [u8], sound: [Located]) {
   require is_in_order(sound)
 
   spec recording = without_strays(sound)
   claim end_of(recording) <= end_of(sound)
   claim is_unbroken(sound)
-    == (gaps_among(recording).is_empty() and end_of(recording) == end_of(sound))
+    == (gaps_among(file, recording).is_empty() and end_of(recording) == end_of(sound))
   claim if is_unbroken(sound) { recording == sound }
 
-  if not sound.is_empty() { unbroken_means_no_gaps(sound[..sound.size - 1]) }
+  if not sound.is_empty() { unbroken_means_no_gaps(file, sound[..sound.size - 1]) }
 }
 
 proof fn unbroken_blocks_join_up(file: [u8], sound: [Located]) {
