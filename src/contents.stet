@@ -130,7 +130,6 @@ pub proof fn blocks_are_counted_once(file: [u8], seen: [Located], offset: Size, 
     blocks_within(file, start, found.end) == blocks_within(file, start, offset) + 1
   }
 
-  sound_blocks_are_in_order(file, offset)
   if next is some(found) { sound_blocks_are_in_order(file, found.end) }
 }
 

@@ -317,7 +317,6 @@ pub proof fn passed_clips_lead_to_switches(survey: Survey, file: [u8], at: Size,
     timeline.shown_switches_are_real(entries, settling, next)
     prove timeline.has_switch(entries, next)
     prove window.has_frame(judge.limit, survey.length(), next)
-    prove window.is_blind_for(seen, clip, next - clip)
   }
 }
 

@@ -215,7 +215,6 @@ pub proof fn shown_switches_are_real(entries: [Entry], settling: u8, frame: Int)
   if not entries.is_empty() {
     earlier = entries[..entries.size - 1]
     shown_switches_are_real(earlier, settling, frame)
-    only_a_switch_unsettles(earlier, settling)
     switches_start_the_count(entries)
   }
 }

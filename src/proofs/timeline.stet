@@ -77,14 +77,6 @@ proof fn switches_start_the_count(entries: [Entry]) {
   }
 }
 
-proof fn only_a_switch_unsettles(entries: [Entry], settling: u8) {
-  spec count = channel.samples_on_range(events(entries))
-  claim if readings(entries, settling).last() is some(last)
-      and last.1 is :clipped_low(some(_)) | :clipped_high(some(_)) {
-    count == 0 or count > settling
-  }
-}
-
 proof fn latest_reading_is_true(entries: [Entry], settling: u8, value: Value) {
   claim (channel.latest_reading(events(entries), settling) == :measured(value))
     == shows(entries, entries.size - 1, settling, value)
