@@ -1,6 +1,6 @@
 // These tests run the real main on a simulated machine.
 import server/scenarios { CommandResult, run_command, write_file }
-import ./blocks { Block, Marker, Range, Sample, Setup }
+import ./blocks { Block, Count, Marker, Range, Sample, Setup }
 import ./channel { Reading, Value }
 import ./limits { Limit }
 import ./model { Case, Fate, edge_limits, eventful, every_fate, recording }
@@ -37,11 +37,12 @@ fn damaged() -> List<u8> {
   file
 }
 
-// Runs a command on a machine that has this file, named in.
-fn run_on(file: [u8], arguments: Str) -> CommandResult {
+// Runs a command on a machine that has `file` under the name in, and `limit_lines` under limits.
+fn run_on(file: [u8], arguments: Str, limit_lines: Str = "") -> CommandResult {
   var outcome = CommandResult {}
   scenarios.run(main, autostart: false, () => {
     write_file("in", file)
+    write_file("limits", limit_lines)
     outcome = run_command(arguments)
   })
 
@@ -169,30 +170,35 @@ test "if a block repacks differently, nothing is printed" with scenarios {
     == CommandResult { exit_code: 4, stderr }
 }
 
-// The next four tests are the owner's cases, whose files all begin with a stray byte.
-fn owners_file(blocks: [Block]) -> List<u8> { concat([[0xc2], packed(blocks)]) }
+// Packs the blocks behind one byte of junk, so the file is damaged at byte 0. Many tests were first
+// cases in JSON, whose files have to be valid UTF-8, and 0xc2 only serves to make a character of
+// the 0xa5 that starts a block. Any other byte would do here.
+fn after_junk_byte(blocks: [Block]) -> List<u8> { concat([[0xc2], packed(blocks)]) }
 
-fn owners_block(run: u16, number: u32, take samples: List<Sample>) -> Block {
+// A block of a recording that has one channel and no settling time.
+fn numbered_block(run: u16, number: u32, take samples: List<Sample>) -> Block {
   Block { setup: Setup { run, channels: 1, settling: 0 }, number, samples }
 }
 
-// A full block, with one sample before its first marker and then 63 of 5 V.
-fn five_volts() -> List<Sample> {
-  var samples = List.filled(64, plain(50))
-  samples[1] = marked(:volts_200, 0, 50)
+// A full block's samples: `first`, which comes before any marker, and then 63 of `count` on
+// `range`.
+fn steady(range: Range, count: Count, first: Count = 16) -> List<Sample> {
+  var samples = List.filled(64, plain(count))
+  samples[0] = plain(first)
+  samples[1] = marked(range, 0, count)
   samples
 }
 
-fn expect_damaged(file: [u8], arguments: Str, stdout: Str) {
-  outcome = run_on(file, arguments)
-  expect outcome.exit_code == 1 and outcome.stderr.contains("damage")
+// Expects a run that reported damage, and printed `stdout` all the same.
+fn expect_damaged(outcome: CommandResult, stdout: Str, exit_code: Int = 1) {
+  expect outcome.exit_code == exit_code and outcome.stderr.contains("damage")
   expect outcome.stdout == stdout
 }
 
 test "samples after a lost switch have no range, and aren't repacked" with scenarios {
-  file = owners_file([
-    owners_block(292, 0, five_volts()),
-    owners_block(292, 2, [plain(1904), plain(1904)]),
+  file = after_junk_byte([
+    numbered_block(292, 0, steady(:volts_200, 50, first: 50)),
+    numbered_block(292, 2, [plain(1904), plain(1904)]),
   ])
 
   stdout = """
@@ -203,15 +209,15 @@ test "samples after a lost switch have no range, and aren't repacked" with scena
 
     """
 
-  expect_damaged(file, "peaks in", stdout)
+  expect_damaged(run_on(file, "peaks in"), stdout)
   refusal = run_on(file, "repack in")
   expect refusal.exit_code == 1 and refusal.stdout == "" and refusal.stderr.contains("repacked")
 }
 
 test "one block of another run at the front costs the whole recording" with scenarios {
-  file = owners_file([
-    owners_block(31, 0, five_volts()),
-    owners_block(30, 0, [plain(16), marked(:volts_2, 0, 32), plain(48)]),
+  file = after_junk_byte([
+    numbered_block(31, 0, steady(:volts_200, 50, first: 50)),
+    numbered_block(30, 0, [plain(16), marked(:volts_2, 0, 32), plain(48)]),
   ])
 
   stdout = """
@@ -222,17 +228,17 @@ test "one block of another run at the front costs the whole recording" with scen
 
     """
 
-  expect_damaged(file, "peaks in", stdout)
+  expect_damaged(run_on(file, "peaks in"), stdout)
 }
 
 test "a block that comes early costs those below its number" with scenarios {
   var overtaken = List.filled(64, plain(16))
   overtaken[0] = plain(20)
   overtaken[1] = marked(:volts_200, 0, 1904)
-  file = owners_file([
-    owners_block(30_000, 1, five_volts()),
-    owners_block(30_000, 0, overtaken),
-    owners_block(30_000, 2, [plain(51)]),
+  file = after_junk_byte([
+    numbered_block(30_000, 1, steady(:volts_200, 50, first: 50)),
+    numbered_block(30_000, 0, overtaken),
+    numbered_block(30_000, 2, [plain(51)]),
   ])
 
   stdout = """
@@ -243,7 +249,7 @@ test "a block that comes early costs those below its number" with scenarios {
 
     """
 
-  expect_damaged(file, "peaks in", stdout)
+  expect_damaged(run_on(file, "peaks in"), stdout)
 }
 
 test "a channel has no range until its first marker, which isn't damage" with scenarios {
@@ -267,7 +273,7 @@ test "a channel has no range until its first marker, which isn't damage" with sc
 
     """
 
-  expect_damaged(owners_file(original), "samples in", stdout)
+  expect_damaged(run_on(after_junk_byte(original), "samples in"), stdout)
   expect run_on(packed(original), "samples in") == CommandResult { stdout }
 }
 
@@ -293,20 +299,12 @@ test "the damage report says how many sound blocks an early one cost" with scena
   expect run_on(file, "peaks in") == CommandResult { exit_code: 1, stdout, stderr }
 }
 
-// A full block, with one sample before its first marker and then 63 of 0.512 V.
-fn half_a_volt() -> List<Sample> {
-  var samples = List.filled(64, plain(512))
-  samples[0] = plain(16)
-  samples[1] = marked(:volts_2, 0, 512)
-  samples
-}
-
 test "sound blocks after the recording's end are counted, with junk between them" with scenarios {
   file = [
-    owners_block(884, 2, [plain(16), marked(:volts_2, 0, 514), plain(513)]),
-    owners_block(884, 0, half_a_volt()),
-    owners_block(884, 1, half_a_volt()),
-  ].flat_map(block => owners_file([block]))
+    numbered_block(884, 2, [plain(16), marked(:volts_2, 0, 514), plain(513)]),
+    numbered_block(884, 0, steady(:volts_2, 512)),
+    numbered_block(884, 1, steady(:volts_2, 512)),
+  ].flat_map(block => after_junk_byte([block]))
 
   stdout = """
     channel     min V  range  frame     max V  range  frame  measured  clipped low  clipped high  unsettled  no range
@@ -326,8 +324,8 @@ test "sound blocks after the recording's end are counted, with junk between them
 }
 
 test "another run's block is counted, and the lost frames follow" with scenarios {
-  other = owners_block(64, 0, [plain(16), marked(:volts_2, 0, 1904), plain(1312)])
-  file = owners_file([owners_block(65, 0, half_a_volt())]) + owners_file([other])
+  other = numbered_block(64, 0, [plain(16), marked(:volts_2, 0, 1904), plain(1312)])
+  file = after_junk_byte([numbered_block(65, 0, steady(:volts_2, 512))]) + after_junk_byte([other])
   stdout = """
     channel     min V  range  frame     max V  range  frame  measured  clipped low  clipped high  unsettled  no range
           1  0.512000     2V      1  0.512000     2V      1        63            0             0          0         1
@@ -346,7 +344,7 @@ test "another run's block is counted, and the lost frames follow" with scenarios
 }
 
 test "the number of sound blocks has commas" with scenarios {
-  empty = packed([owners_block(1, 0, [])])
+  empty = packed([numbered_block(1, 0, [])])
   expect run_on(List.filled(1201, empty).join([]), "peaks in").stderr
     == "readings: damage at byte 16: 19,200 bytes skipped, 1,200 sound blocks not read\n"
 }
@@ -356,9 +354,9 @@ type Piece = full(BlockNumber) | short(BlockNumber) | foreign(BlockNumber) | cor
 
 fn bytes_of(piece: Piece) -> List<u8> {
   match piece {
-    :full(number) => packed([owners_block(1, number, five_volts())])
-    :short(number) => packed([owners_block(1, number, [plain(1)])])
-    :foreign(number) => packed([owners_block(2, number, five_volts())])
+    :full(number) => packed([numbered_block(1, number, steady(:volts_200, 50, first: 50))])
+    :short(number) => packed([numbered_block(1, number, [plain(1)])])
+    :foreign(number) => packed([numbered_block(2, number, steady(:volts_200, 50, first: 50))])
     :corrupt => concat([bytes_of(:full(0))[..116], "?"])
     :junk => concat(["junk"])
   }
@@ -492,17 +490,6 @@ test "all that's printed matches the model, whatever happens to the blocks" (
 
 // The next tests are of `check`.
 
-fn run_check(file: [u8], limit_lines: Str, arguments: Str = "check in limits") -> CommandResult {
-  var outcome = CommandResult {}
-  scenarios.run(main, autostart: false, () => {
-    write_file("in", file)
-    write_file("limits", limit_lines)
-    outcome = run_command(arguments)
-  })
-
-  outcome
-}
-
 // README.md's recording.
 fn bench() -> List<u8> {
   var samples = [
@@ -526,11 +513,12 @@ test "a healthy file that's within its limits exits with 0" with scenarios {
 
     """
 
-  expect run_check(bench(), "rail 2 4.9 5.1 2 end 0\n") == CommandResult { stdout }
+  expect run_on(bench(), "check in limits", "rail 2 4.9 5.1 2 end 0\n") == CommandResult { stdout }
 }
 
 test "the tallies have no commas" with scenarios {
-  outcome = run_check(bench(), "a 2 4 6 2 9 0\nb 2 0 1 2 9 0\nc 3 0 1 2 9 0\n".repeat(1000))
+  outcome =
+    run_on(bench(), "check in limits", "a 2 4 6 2 9 0\nb 2 0 1 2 9 0\nc 3 0 1 2 9 0\n".repeat(1000))
   expect outcome.exit_code == 5
   expect outcome.stdout.contains("\n1000 passed, 1000 failed, 1000 unknown.\n")
 }
@@ -542,18 +530,18 @@ test "limits are refused before the recording is read" with scenarios {
     ("", "x", "\"x\": no such file or folder"),
   )
 
-  expect run_check(damaged(), limit_lines, "check {each("in", "absent")} {name}")
+  expect run_on(damaged(), "check {each("in", "absent")} {name}", limit_lines)
     == CommandResult { exit_code: 2, stderr: "readings: {message}\n" }
 }
 
 test "there's no verdict if the recording can't be read, or the old code disagrees" with scenarios {
   file = bench()
-  expect run_check(file, "a 1 0 1 0 1 0", "check x limits")
+  expect run_on(file, "check x limits", "a 1 0 1 0 1 0")
     == CommandResult { exit_code: 2, stderr: "readings: \"x\": no such file or folder\n" }
 
   OldCodec.next_block.answer_next(none)
   stderr = "readings: the old unpacker disagrees about the next block from byte 0\n"
-  expect run_check(file, "a 1 0 1 0 1 0") == CommandResult { exit_code: 4, stderr }
+  expect run_on(file, "check in limits", "a 1 0 1 0 1 0") == CommandResult { exit_code: 4, stderr }
 }
 
 fn limit_line(limit: Limit) -> Text {
@@ -572,7 +560,7 @@ fn expected_verdict(expected: Case, limit: Limit) -> Text {
 
 fn expect_verdict_rows(expected: Case, options: Str = "") {
   to_judge = edge_limits(16) + edge_limits(1)
-  outcome = run_check(expected.file, to_judge.map(limit_line).join(""), "check in limits {options}")
+  outcome = run_on(expected.file, "check in limits {options}", to_judge.map(limit_line).join(""))
   expect outcome.exit_code == 5 and outcome.stderr == expected.gaps.map(expected_complaint).join("")
 
   lines = outcome.stdout.lines().map(line => line.words().list().join(" "))
@@ -584,26 +572,20 @@ test "every row of verdicts matches the model" with scenarios {
   expect_verdict_rows(Case.of(eventful(16), each(every_fate, List.filled(8, Fate.kept))))
 }
 
-// The owner's cases for `check`. Like the earlier ones, their files begin with a stray byte.
-fn owners_short_file(
+// A whole recording of one channel. Each marker is a frame, a range and a zero correction.
+fn one_channel(
   run: u16,
   counts: [Int],
   markers: [(Int, Range, Int)],
   settling: u8 = 2,
-) -> List<u8> {
+) -> List<Block> {
   var samples = counts.map(count => plain(i16(count)))
   for (frame, range, zero) in markers { samples[frame].marker = Marker { range, zero: i16(zero) } }
-  owners_file(blocks_of(Setup { run, channels: 1, settling }, samples))
+  blocks_of(Setup { run, channels: 1, settling }, samples)
 }
 
 fn power_up() -> List<u8> {
-  owners_short_file(21, [0, 1792, 1536, 1282, 514, 512, 517, 515], [(1, :volts_20, 2)])
-}
-
-fn expect_verdicts(file: [u8], limit_lines: Str, exit_code: Int, stdout: Str) {
-  outcome = run_check(file, limit_lines)
-  expect outcome.exit_code == exit_code and outcome.stderr.contains("damage")
-  expect outcome.stdout == stdout
+  after_junk_byte(one_channel(21, [0, 1792, 1536, 1282, 514, 512, 517, 515], [(1, :volts_20, 2)]))
 }
 
 test "a window can leave out power-up, and damage alone exits with 1" with scenarios {
@@ -626,7 +608,7 @@ test "a window can leave out power-up, and damage alone exits with 1" with scena
 
     """
 
-  expect_verdicts(file, limit_lines, 1, stdout)
+  expect_damaged(run_on(file, "check in limits", limit_lines), stdout)
 }
 
 test "a limit is exact, and fails at its earliest breach" with scenarios {
@@ -655,13 +637,16 @@ test "a limit is exact, and fails at its earliest breach" with scenarios {
 
     """
 
-  expect_verdicts(file, limit_lines, 5, stdout)
+  expect_damaged(run_on(file, "check in limits", limit_lines), stdout, exit_code: 5)
 }
 
 test "BLIND allows a range switch, counting only the window's frames" with scenarios {
   counts = [0, 256, 256, 258, -2047, 256, 1792, 1280, 32, 33, 34, 37, 36]
-  file =
-    owners_short_file(7, counts, [(1, :millivolts_200, 0), (6, :volts_2, 0), (11, :volts_2, 2)])
+  file = after_junk_byte(one_channel(7, counts, [
+    (1, :millivolts_200, 0),
+    (6, :volts_2, 0),
+    (11, :volts_2, 2),
+  ]))
   limit_lines = """
     strict 1 -1 1 3 end 0
     allow-1 1 -1 1 3 end 1
@@ -684,12 +669,12 @@ test "BLIND allows a range switch, counting only the window's frames" with scena
 
     """
 
-  expect_verdicts(file, limit_lines, 6, stdout)
+  expect_damaged(run_on(file, "check in limits", limit_lines), stdout, exit_code: 6)
 }
 
 test "a clipped sample fails only if it has settled and is beyond the limit" with scenarios {
   counts = [0, 16, -2047, 19, -2047, 35, 19, 2047, 384, -2040, 16]
-  file = owners_short_file(0, counts, [(1, :millivolts_200, 3)])
+  file = after_junk_byte(one_channel(0, counts, [(1, :millivolts_200, 3)]))
   limit_lines = """
     settling 1 -0.1 0.1 1 3 0
     low 1 -0.204999 1 3 5 9
@@ -712,7 +697,7 @@ test "a clipped sample fails only if it has settled and is beyond the limit" wit
 
     """
 
-  expect_verdicts(file, limit_lines, 5, stdout)
+  expect_damaged(run_on(file, "check in limits", limit_lines), stdout, exit_code: 5)
 }
 
 test "BLIND doesn't excuse a channel that keeps clipping on one range" with scenarios {
@@ -728,14 +713,21 @@ test "BLIND doesn't excuse a channel that keeps clipping on one range" with scen
 
     """
 
-  expect run_check(file, "shunt 1 0 0.3 0 end 3\n") == CommandResult { exit_code: 6, stdout }
+  expect run_on(file, "check in limits", "shunt 1 0 0.3 0 end 3\n")
+    == CommandResult { exit_code: 6, stdout }
 }
 
-// Channel 1 never gets a range. The markers are channel 2's, and their zero correction is 0.
-fn owners_pair(run: u16, settling: u8, frames: [(Int, Int)], ranges: [(Int, Range)]) -> List<u8> {
+// A whole recording, in which channel 1 never gets a range. Each of `ranges` is a frame and the
+// range that channel 2 states there, with a zero correction of 0.
+fn two_channels(
+  run: u16,
+  settling: u8,
+  frames: [(Int, Int)],
+  ranges: [(Int, Range)],
+) -> List<Block> {
   var samples = frames.flat_map(((first, second)) => [plain(i16(first)), plain(i16(second))])
   for (frame, range) in ranges { samples[2 * frame + 1].marker = Marker { range, zero: 0 } }
-  owners_file(blocks_of(Setup { run, channels: 2, settling }, samples))
+  blocks_of(Setup { run, channels: 2, settling }, samples)
 }
 
 test "a settled clip is allowed only just before a switch that's in the window" with scenarios {
@@ -752,7 +744,11 @@ test "a settled clip is allowed only just before a switch that's in the window" 
     (16, 35),
   ]
 
-  file = owners_pair(5, 0, frames, [(0, :millivolts_200), (5, :volts_2), (8, :volts_2)])
+  file = after_junk_byte(two_channels(5, 0, frames, [
+    (0, :millivolts_200),
+    (5, :volts_2),
+    (8, :volts_2),
+  ]))
   limit_lines = """
     no-switch 2 -1 1 0 3 9
     switch 2 -1 1 3 6 1
@@ -773,7 +769,7 @@ test "a settled clip is allowed only just before a switch that's in the window" 
 
     """
 
-  expect_verdicts(file, limit_lines, 6, stdout)
+  expect_damaged(run_on(file, "check in limits", limit_lines), stdout, exit_code: 6)
 }
 
 // Channel 2 clips before it switches up, and again one frame after it switches back down.
@@ -791,7 +787,11 @@ fn up_and_down() -> List<u8> {
     (16, 259),
   ]
 
-  owners_pair(3, 1, frames, [(0, :millivolts_200), (4, :volts_2), (6, :millivolts_200)])
+  after_junk_byte(two_channels(3, 1, frames, [
+    (0, :millivolts_200),
+    (4, :volts_2),
+    (6, :millivolts_200),
+  ]))
 }
 
 test "a switch excuses the clips before it, and not a settled one after it" with scenarios {
@@ -815,7 +815,7 @@ test "a switch excuses the clips before it, and not a settled one after it" with
 
     """
 
-  expect_verdicts(up_and_down(), limit_lines, 5, stdout)
+  expect_damaged(run_on(up_and_down(), "check in limits", limit_lines), stdout, exit_code: 5)
 }
 
 test "a clip that's within a longer settling time needs no switch after it" with scenarios {
@@ -828,17 +828,14 @@ test "a clip that's within a longer settling time needs no switch after it" with
 
     """
 
-  outcome = run_check(up_and_down(), "down 2 -0.2 1 6 end 2\n", "check --settling 2 in limits")
-  expect outcome.exit_code == 1 and outcome.stderr.contains("damage") and outcome.stdout == stdout
+  outcome = run_on(up_and_down(), "check --settling 2 in limits", "down 2 -0.2 1 6 end 2\n")
+  expect_damaged(outcome, stdout)
 }
 
 test "billions of frames can be missing" with scenarios {
-  var samples = List.filled(64, plain(50))
-  samples[0] = plain(0)
-  samples[1] = marked(:volts_2, 0, 50)
-  file = owners_file([
-    owners_block(114, 0, samples),
-    owners_block(114, 0x7f00_0000, [plain(1792), marked(:volts_2, 0, 51), plain(52)]),
+  file = after_junk_byte([
+    numbered_block(114, 0, steady(:volts_2, 50, first: 0)),
+    numbered_block(114, 0x7f00_0000, [plain(1792), marked(:volts_2, 0, 51), plain(52)]),
   ])
 
   limit_lines = """
@@ -867,14 +864,14 @@ test "billions of frames can be missing" with scenarios {
 
     """
 
-  expect_verdicts(file, limit_lines, 6, stdout)
+  expect_damaged(run_on(file, "check in limits", limit_lines), stdout, exit_code: 6)
 }
 
 test "without the last block, a window to the end can't pass" with scenarios {
   var samples = List.filled_by(4 * 64, at => plain(if at % 2 == 0 { 7 } else { 50 }))
   samples[0] = plain(0)
   samples[1] = marked(:volts_2, 0, 50)
-  file = owners_file(blocks_of(Setup { run: 42, channels: 4, settling: 0 }, samples)[..1])
+  file = after_junk_byte(blocks_of(Setup { run: 42, channels: 4, settling: 0 }, samples)[..1])
   limit_lines = """
     known 2 0 1 0 63 0
     to-end 2 0 1 0 end 99
@@ -893,11 +890,12 @@ test "without the last block, a window to the end can't pass" with scenarios {
 
     """
 
-  expect_verdicts(file, limit_lines, 6, stdout)
+  expect_damaged(run_on(file, "check in limits", limit_lines), stdout, exit_code: 6)
 }
 
 test "LOW above HIGH is refused" with scenarios {
-  outcome = run_check(power_up(), "# rails\ngood 1 0 13 4 end 0\nbad 1 5.2 5.1 4 end 0\n")
+  outcome =
+    run_on(power_up(), "check in limits", "# rails\ngood 1 0 13 4 end 0\nbad 1 5.2 5.1 4 end 0\n")
   expect outcome.exit_code == 2 and outcome.stdout == "" and outcome.stderr.contains("line 3")
 }
 
@@ -905,15 +903,19 @@ test "a CR in a comment can't hide the limit after it" with scenarios {
   limit_lines = "rail 2 4.9 5.1 2 end 0\n# shunt\rshunt 1 0 0.15 2 6 3\n"
   stderr =
     "readings: line 2 of the limits file: a comment may only have a CR at the end of its line\n"
-  expect run_check(bench(), limit_lines) == CommandResult { exit_code: 2, stderr }
+  expect run_on(bench(), "check in limits", limit_lines) == CommandResult { exit_code: 2, stderr }
 }
 
 fn short_rail() -> List<u8> {
-  owners_short_file(18, [16, 1904, 1312, 512, 514, 513], [(1, :volts_2, 0)])
+  after_junk_byte(one_channel(18, [16, 1904, 1312, 512, 514, 513], [(1, :volts_2, 0)]))
 }
 
 test "a comment with a lone CR is refused, whatever the recording" with scenarios {
-  outcome = run_check(short_rail(), "rail 1 0.5 0.52 3 end 0\n# tight\rtight 1 0.5 0.513 3 end 0\n")
+  outcome = run_on(
+    short_rail(),
+    "check in limits",
+    "rail 1 0.5 0.52 3 end 0\n# tight\rtight 1 0.5 0.513 3 end 0\n",
+  )
   expect outcome.exit_code == 2 and outcome.stdout == "" and outcome.stderr.contains("line 2")
 }
 
@@ -927,7 +929,10 @@ test "a comment may have a CR before its LF, or as the file's last byte" with sc
 
     """
 
-  expect_verdicts(short_rail(), "# first\r\nrail 1 0.5 0.52 3 end 0\r\n# last\r", 1, stdout)
+  expect_damaged(
+    run_on(short_rail(), "check in limits", "# first\r\nrail 1 0.5 0.52 3 end 0\r\n# last\r"),
+    stdout,
+  )
 }
 
 // The rest of these tests are of `--settling`.
@@ -948,8 +953,8 @@ test "a longer settling time keeps ringing out of the peaks" with scenarios {
 
 test "the option never shortens the file's own settling time" with scenarios {
   (command, limit_lines) = (each("peaks in", "samples in", "check in limits"), "a 1 0 1 0 end 9")
-  expect run_check(bench(), limit_lines, "{command} --settling {each(0, 1, 2)}")
-    == run_check(bench(), limit_lines, command)
+  expect run_on(bench(), "{command} --settling {each(0, 1, 2)}", limit_lines)
+    == run_on(bench(), command, limit_lines)
 }
 
 test "a shorter settling time gives no message" with scenarios {
@@ -968,7 +973,7 @@ test "a shorter settling time gives no message" with scenarios {
 
 test "a clipped sample among the first N fails no limit, and the next one does" with scenarios {
   (settling, exit_code) = each((5, 6), (4, 5))
-  outcome = run_check(bench(), "shunt 1 0 0.15 2 6 3", "check in --settling {settling} limits")
+  outcome = run_on(bench(), "check in --settling {settling} limits", "shunt 1 0 0.15 2 6 3")
   expect outcome.exit_code == exit_code
 }
 
@@ -980,7 +985,7 @@ test "given one N, all three commands match the same model" with scenarios {
 
 // Whether or not the files are there, the only complaint is about the option.
 fn expect_option_refused(arguments: Str) {
-  outcome = run_check(damaged(), "malformed", arguments)
+  outcome = run_on(damaged(), arguments, "malformed")
   expect outcome.exit_code == 2 and outcome.stdout == ""
   expect outcome.stderr.lines().size == 1 and outcome.stderr.contains("--settling")
 }
@@ -1008,14 +1013,15 @@ test "repack refuses the option" with scenarios {
   )
 }
 
-// The owner's cases for `--settling`, whose files begin with a stray byte too.
 fn ringing() -> List<u8> {
-  owners_short_file(21, [16, 1904, 1312, 768, 512, 514, 513, 512], [(1, :volts_2, 0)], settling: 1)
+  after_junk_byte(
+    one_channel(21, [16, 1904, 1312, 768, 512, 514, 513, 512], [(1, :volts_2, 0)], settling: 1)
+  )
 }
 
 fn ringing_and_clipping() -> List<u8> {
   counts = [16, 1904, 1312, 2047, 384, -2040, 512, 514, 513, 512]
-  owners_short_file(1, counts, [(1, :volts_2, 0)], settling: 1)
+  after_junk_byte(one_channel(1, counts, [(1, :volts_2, 0)], settling: 1))
 }
 
 test "N counts from the marker, and isn't added to the file's time" with scenarios {
@@ -1028,12 +1034,13 @@ test "N counts from the marker, and isn't added to the file's time" with scenari
 
     """
 
-  expect_damaged(file, "peaks --settling 3 in", stdout)
+  expect_damaged(run_on(file, "peaks --settling 3 in"), stdout)
 }
 
 test "a new range starts the N samples again, and a new zero doesn't" with scenarios {
   counts = [16, 1904, 1312, 768, 514, 513, 512, 96, 80, 64, 51, 52]
-  file = owners_short_file(2, counts, [(1, :volts_2, 0), (4, :volts_2, 2), (7, :volts_20, 1)])
+  file =
+    after_junk_byte(one_channel(2, counts, [(1, :volts_2, 0), (4, :volts_2, 2), (7, :volts_20, 1)]))
   stdout = """
     frame,channel,count,status,volts,range
     0,1,16,no range,,
@@ -1051,7 +1058,7 @@ test "a new range starts the N samples again, and a new zero doesn't" with scena
 
     """
 
-  expect_damaged(file, "samples in --settling 4", stdout)
+  expect_damaged(run_on(file, "samples in --settling 4"), stdout)
 }
 
 test "each channel counts its own N samples" with scenarios {
@@ -1059,7 +1066,7 @@ test "each channel counts its own N samples" with scenarios {
     [16, 1904, 17, 1312, 100, 768, 101, 512, 102, 514, 103, 513].map(count => plain(i16(count)))
   samples[1] = marked(:volts_2, 0, 1904)
   samples[4] = marked(:millivolts_200, 0, 100)
-  file = owners_file(blocks_of(Setup { run: 1, channels: 2, settling: 0 }, samples))
+  file = after_junk_byte(blocks_of(Setup { run: 1, channels: 2, settling: 0 }, samples))
   stdout = """
     frame,channel,count,status,volts,range
     0,1,16,no range,,
@@ -1077,7 +1084,7 @@ test "each channel counts its own N samples" with scenarios {
 
     """
 
-  expect_damaged(file, "samples --settling 2 in", stdout)
+  expect_damaged(run_on(file, "samples --settling 2 in"), stdout)
 }
 
 test "the N samples are a spell, and BLIND isn't adjusted" with scenarios {
@@ -1099,9 +1106,8 @@ test "the N samples are a spell, and BLIND isn't adjusted" with scenarios {
 
     """
 
-  outcome = run_check(ringing_and_clipping(), limit_lines, "check --settling 5 in limits")
-  expect outcome.exit_code == 5 and outcome.stderr.contains("damage")
-  expect outcome.stdout == stdout
+  outcome = run_on(ringing_and_clipping(), "check --settling 5 in limits", limit_lines)
+  expect_damaged(outcome, stdout, exit_code: 5)
 }
 
 test "N can outlast the recording" with scenarios {
@@ -1114,7 +1120,7 @@ test "N can outlast the recording" with scenarios {
 
     """
 
-  expect_damaged(file, "peaks in --settling 255", stdout)
+  expect_damaged(run_on(file, "peaks in --settling 255"), stdout)
 }
 
 test "the N samples start again after damage" with scenarios {
@@ -1124,7 +1130,7 @@ test "the N samples start again after damage" with scenarios {
   first[1] = marked(:volts_2, 0, 1904)
   var last = [512, 1312, 768, 640, 514, 513].map(count => plain(i16(count)))
   last[1] = marked(:volts_2, 0, 1312)
-  file = owners_file([
+  file = after_junk_byte([
     Block { setup, number: 0, samples: first },
     Block { setup, number: 2, samples: last },
   ])
@@ -1137,7 +1143,7 @@ test "the N samples start again after damage" with scenarios {
 
     """
 
-  expect_damaged(file, "peaks --settling 3 in", stdout)
+  expect_damaged(run_on(file, "peaks --settling 3 in"), stdout)
 }
 
 test "256 is too long, and repack takes no N at all" with scenarios {
