@@ -1,14 +1,8 @@
 // These tests run the real main on a simulated machine.
 import server/scenarios { CommandResult, run_command, write_file }
 import ./blocks { Block, Count, Marker, Range, Sample, Setup }
-import ./channel { Reading, Value }
-import ./limits { Limit }
-import ./model { Case, Fate, edge_limits, eventful, every_fate, recording }
 import ./old_codec { OldCodec }
 import ./recordings { blocks_of, marked, packed, plain }
-import ./peaks { Peak }
-import ./sequence { Gap }
-import ./survey { Row }
 
 // Channel 1 clips, switches range and overshoots. Channel 2 never gets a range.
 fn healthy() -> List<u8> {
@@ -38,7 +32,7 @@ fn damaged() -> List<u8> {
 }
 
 // Runs a command on a machine that has `file` under the name in, and `limit_lines` under limits.
-fn run_on(file: [u8], arguments: Str, limit_lines: Str = "") -> CommandResult {
+pub fn run_on(file: [u8], arguments: Str, limit_lines: Str = "") -> CommandResult {
   var outcome = CommandResult {}
   scenarios.run(main, autostart: false, () => {
     write_file("in", file)
@@ -190,7 +184,7 @@ fn steady(range: Range, count: Count, first: Count = 16) -> List<Sample> {
 }
 
 // Expects a run that reported damage, and printed `stdout` all the same.
-fn expect_damaged(outcome: CommandResult, stdout: Str, exit_code: Int = 1) {
+pub fn expect_damaged(outcome: CommandResult, stdout: Str, exit_code: Int = 1) {
   expect outcome.exit_code == exit_code and outcome.stderr.contains("damage")
   expect outcome.stdout == stdout
 }
@@ -385,111 +379,6 @@ test "each line of damage counts the sound blocks in its bytes, however they're 
   }
 }
 
-// What follows writes out the model's answers, without any of the program's own formatting.
-
-fn volts(microvolts: Int) -> Text {
-  (sign, size) = (if microvolts < 0 { "-" } else { "" }, microvolts.abs())
-  "{sign}{size / 1_000_000}.{(size % 1_000_000).zero_pad(6)}"
-}
-
-fn volts_and_range(value: Value) -> List<Text> {
-  [volts(value.microvolts), ["20mV", "200mV", "2V", "20V", "200V"][Int(value.range)]]
-}
-
-fn expected_csv(rows: [Row]) -> Text {
-  var csv = "frame,channel,count,status,volts,range\n"
-  for row in rows {
-    csv.add("{row.frame},{row.channel},{row.count},")
-    csv.add(match row.reading {
-      :measured(value) => "measured,{volts_and_range(value).join(",")}\n"
-      :clipped_low(_) => "clipped low,,\n"
-      :clipped_high(_) => "clipped high,,\n"
-      :unsettled => "unsettled,,\n"
-      :no_range => "no range,,\n"
-    })
-  }
-
-  csv
-}
-
-fn expected_peak(found: Peak?) -> Text {
-  peak = found else return "- - -"
-  "{volts_and_range(peak.value).join(" ")} {peak.frame}"
-}
-
-// The table's lines, with single spaces between the columns.
-fn expected_table(expected: Case) -> List<Text> {
-  var lines: List<Text> = [
-    "channel min V range frame max V range frame measured clipped low clipped high unsettled no range",
-  ]
-
-  for channel in 1..=expected.channels {
-    rows = expected.rows_of(channel)
-    var line = "{channel} {expected_peak(model.minimum_of(rows))}"
-    line.add(" {expected_peak(model.maximum_of(rows))} {model.measured_in(rows).size}")
-    for count in model.unmeasured_in(rows) { line.add(" {count}") }
-    lines.push(line)
-  }
-
-  places = expected.gaps.size.with_noun("place")
-  state: Text = if expected.is_healthy { "healthy" } else { "damaged in {places}" }
-  lines + ["", "{expected.frames().with_noun("frame")} read. The file is {state}."]
-}
-
-fn expected_complaint(gap: Gap) -> Text {
-  skipped = (gap.end - gap.start).with_noun("byte")
-  unread: Text = if gap.strays == 0 {
-    ""
-  } else {
-    ", {gap.strays.with_noun("sound block")} not read"
-  }
-
-  "readings: damage at byte {gap.start}: {skipped} skipped{unread}" + match gap.loss {
-    :nothing if gap.strays > 0 => "\n"
-    :nothing => ", no frames of this recording lost\n"
-    :frames(first, last) => ", frames {first} to {last} lost\n"
-    :frames_from(first) => ", any frames from {first} on lost\n"
-  }
-}
-
-fn expect_output(expected: Case, options: Str = "") {
-  exit_code = if expected.is_healthy { 0 } else { 1 }
-  stderr = expected.gaps.map(expected_complaint).join("")
-  scenarios.run(main, autostart: false, () => {
-    write_file("in", expected.file)
-    expect run_command("samples in {options}")
-      == CommandResult { exit_code, stdout: expected_csv(expected.rows), stderr }
-
-    peaks = run_command("peaks in {options}")
-    expect peaks.exit_code == exit_code and peaks.stderr == stderr
-    expect peaks.stdout.lines().map(line => line.words().list().join(" "))
-      == expected_table(expected)
-
-    if not expected.is_healthy {
-      expect run_command("repack in") == CommandResult {
-        exit_code,
-        stderr: "{stderr}readings: a damaged file can't be repacked\n",
-      }
-    }
-  })
-}
-
-test "all that's printed matches the model, on every range and status" with scenarios {
-  expect_output(Case.of(eventful(each(1, 16)), each(every_fate, List.filled(8, Fate.kept))))
-}
-
-test "all that's printed matches the model, whatever happens to the blocks" (
-  setup: Setup,
-  frames_short: u8,
-  special: List<(u16, Sample)>,
-  fates: [Fate; 5],
-) with scenarios {
-  original = recording(Setup { ..setup, run: 1 }, 256 - Int(frames_short), special)
-  expect_output(Case.of(original, fates))
-}
-
-// The next tests are of `check`.
-
 // README.md's recording.
 fn bench() -> List<u8> {
   var samples = [
@@ -542,34 +431,6 @@ test "there's no verdict if the recording can't be read, or the old code disagre
   OldCodec.next_block.answer_next(none)
   stderr = "readings: the old unpacker disagrees about the next block from byte 0\n"
   expect run_on(file, "check in limits", "a 1 0 1 0 1 0") == CommandResult { exit_code: 4, stderr }
-}
-
-fn limit_line(limit: Limit) -> Text {
-  last: Text = if limit.last is :frame(frame) { "{frame}" } else { "end" }
-  "{limit.name} {limit.channel} {volts(limit.low)} {volts(limit.high)} {limit.first} {last} {limit.blind}\n"
-}
-
-fn expected_verdict(expected: Case, limit: Limit) -> Text {
-  outcome = expected.outcome_of(limit)
-  extremes = [outcome.minimum, outcome.maximum].map(found => found.map(volts) else "-").join(" ")
-  start = "{limit.name} {limit.channel} {extremes} {outcome.longest_spell}"
-  found = outcome.finding else return "{start} pass - -"
-  verdict = if found.reason is :missing | :no_range | :blind { "unknown" } else { "fail" }
-  "{start} {verdict} {found.reason.name.replace("_", " ")} {found.frame}"
-}
-
-fn expect_verdict_rows(expected: Case, options: Str = "") {
-  to_judge = edge_limits(16) + edge_limits(1)
-  outcome = run_on(expected.file, "check in limits {options}", to_judge.map(limit_line).join(""))
-  expect outcome.exit_code == 5 and outcome.stderr == expected.gaps.map(expected_complaint).join("")
-
-  lines = outcome.stdout.lines().map(line => line.words().list().join(" "))
-  expect lines[1..lines.size - 3] == to_judge.map(limit => expected_verdict(expected, limit))
-  expect lines.last() == expected_table(expected).last()
-}
-
-test "every row of verdicts matches the model" with scenarios {
-  expect_verdict_rows(Case.of(eventful(16), each(every_fate, List.filled(8, Fate.kept))))
 }
 
 // A whole recording of one channel. Each marker is a frame, a range and a zero correction.
@@ -935,8 +796,6 @@ test "a comment may have a CR before its LF, or as the file's last byte" with sc
   )
 }
 
-// The rest of these tests are of `--settling`.
-
 test "a longer settling time keeps ringing out of the peaks" with scenarios {
   stdout = """
     channel     min V  range  frame     max V  range  frame  measured  clipped low  clipped high  unsettled  no range
@@ -975,12 +834,6 @@ test "a clipped sample among the first N fails no limit, and the next one does" 
   (settling, exit_code) = each((5, 6), (4, 5))
   outcome = run_on(bench(), "check in --settling {settling} limits", "shunt 1 0 0.15 2 6 3")
   expect outcome.exit_code == exit_code
-}
-
-test "given one N, all three commands match the same model" with scenarios {
-  expected = Case.of(eventful(16), each(every_fate, List.filled(8, Fate.kept)), 8)
-  expect_output(expected, "--settling 8")
-  expect_verdict_rows(expected, "--settling 8")
 }
 
 // Whether or not the files are there, the only complaint is about the option.
