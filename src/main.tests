@@ -1,34 +1,11 @@
 // These tests run the real main on a simulated machine.
 import server/scenarios { CommandResult, run_command, write_file }
 import ./blocks { Block, Count, Marker, Range, Sample, Setup }
+import ./end_to_end/files { bench, damage_message, damaged, healthy, power_up, ringing, short_rail }
 import ./old_codec { OldCodec }
-import ./recordings { blocks_of, marked, packed, plain }
-
-// Channel 1 clips, switches range and overshoots. Channel 2 never gets a range.
-fn healthy() -> List<u8> {
-  packed(blocks_of(Setup { run: 7, channels: 2, settling: 1 }, [
-    marked(:millivolts_200, 3, -900),
-    plain(1),
-    plain(-2),
-    plain(2),
-    plain(2047),
-    plain(3),
-    marked(:volts_2, -1, 1900),
-    plain(4),
-    plain(654),
-    plain(5),
-  ]))
-}
-
-// Frames 64 to 127 are corrupted, and the range is stated again in frame 129.
-fn damaged() -> List<u8> {
-  var samples = List.filled(132, plain(10))
-  samples[0] = marked(:volts_20, 0, 10)
-  samples[128] = plain(2000)
-  samples[129] = marked(:volts_2, 0, 1500)
-  var file = packed(blocks_of(Setup { run: 7, channels: 1, settling: 1 }, samples))
-  file[150] ^= 1
-  file
+import ./recordings {
+  after_junk_byte, blocks_of, marked, numbered_block, one_channel, packed, plain, steady,
+  two_channels,
 }
 
 // Runs a command on a machine that has `file` under the name in, and `limit_lines` under limits.
@@ -42,8 +19,6 @@ pub fn run_on(file: [u8], arguments: Str, limit_lines: Str = "") -> CommandResul
 
   outcome
 }
-
-const damage_message = "readings: damage at byte 117: 112 bytes skipped, frames 64 to 127 lost\n"
 
 test "the table leaves out clipped and unsettled samples" with scenarios {
   stdout = """
@@ -162,25 +137,6 @@ test "if a block repacks differently, nothing is printed" with scenarios {
   stderr = "readings: the old packer doesn't restore the block at byte 0\n"
   expect run_on(file, each("peaks in", "samples in", "repack in"))
     == CommandResult { exit_code: 4, stderr }
-}
-
-// Packs the blocks behind one byte of junk, so the file is damaged at byte 0. Many tests were first
-// cases in JSON, whose files have to be valid UTF-8, and 0xc2 only serves to make a character of
-// the 0xa5 that starts a block. Any other byte would do here.
-fn after_junk_byte(blocks: [Block]) -> List<u8> { concat([[0xc2], packed(blocks)]) }
-
-// A block of a recording that has one channel and no settling time.
-fn numbered_block(run: u16, number: u32, take samples: List<Sample>) -> Block {
-  Block { setup: Setup { run, channels: 1, settling: 0 }, number, samples }
-}
-
-// A full block's samples: `first`, which comes before any marker, and then 63 of `count` on
-// `range`.
-fn steady(range: Range, count: Count, first: Count = 16) -> List<Sample> {
-  var samples = List.filled(64, plain(count))
-  samples[0] = plain(first)
-  samples[1] = marked(range, 0, count)
-  samples
 }
 
 // Expects a run that reported damage, and printed `stdout` all the same.
@@ -379,19 +335,6 @@ test "each line of damage counts the sound blocks in its bytes, however they're 
   }
 }
 
-// README.md's recording.
-fn bench() -> List<u8> {
-  var samples = [
-    410, 505, 395, 499, 402, 498, 1250, 501, 2047, 497, 1900, 500, 720, 502, 480, 504, 655, 499,
-    512, 503,
-  ].map(count => plain(i16(count)))
-  samples[0] = marked(:millivolts_200, 3, 410)
-  samples[1] = marked(:volts_20, -2, 505)
-  samples[10] = marked(:volts_2, -1, 1900)
-  samples[15] = marked(:volts_20, 1, 504)
-  packed(blocks_of(Setup { run: 7, channels: 2, settling: 2 }, samples))
-}
-
 test "a healthy file that's within its limits exits with 0" with scenarios {
   stdout = """
     name  channel     min V     max V  blind  verdict  reason  frame
@@ -431,22 +374,6 @@ test "there's no verdict if the recording can't be read, or the old code disagre
   OldCodec.next_block.answer_next(none)
   stderr = "readings: the old unpacker disagrees about the next block from byte 0\n"
   expect run_on(file, "check in limits", "a 1 0 1 0 1 0") == CommandResult { exit_code: 4, stderr }
-}
-
-// A whole recording of one channel. Each marker is a frame, a range and a zero correction.
-fn one_channel(
-  run: u16,
-  counts: [Int],
-  markers: [(Int, Range, Int)],
-  settling: u8 = 2,
-) -> List<Block> {
-  var samples = counts.map(count => plain(i16(count)))
-  for (frame, range, zero) in markers { samples[frame].marker = Marker { range, zero: i16(zero) } }
-  blocks_of(Setup { run, channels: 1, settling }, samples)
-}
-
-fn power_up() -> List<u8> {
-  after_junk_byte(one_channel(21, [0, 1792, 1536, 1282, 514, 512, 517, 515], [(1, :volts_20, 2)]))
 }
 
 test "a window can leave out power-up, and damage alone exits with 1" with scenarios {
@@ -576,19 +503,6 @@ test "BLIND doesn't excuse a channel that keeps clipping on one range" with scen
 
   expect run_on(file, "check in limits", "shunt 1 0 0.3 0 end 3\n")
     == CommandResult { exit_code: 6, stdout }
-}
-
-// A whole recording, in which channel 1 never gets a range. Each of `ranges` is a frame and the
-// range that channel 2 states there, with a zero correction of 0.
-fn two_channels(
-  run: u16,
-  settling: u8,
-  frames: [(Int, Int)],
-  ranges: [(Int, Range)],
-) -> List<Block> {
-  var samples = frames.flat_map(((first, second)) => [plain(i16(first)), plain(i16(second))])
-  for (frame, range) in ranges { samples[2 * frame + 1].marker = Marker { range, zero: 0 } }
-  blocks_of(Setup { run, channels: 2, settling }, samples)
 }
 
 test "a settled clip is allowed only just before a switch that's in the window" with scenarios {
@@ -767,10 +681,6 @@ test "a CR in a comment can't hide the limit after it" with scenarios {
   expect run_on(bench(), "check in limits", limit_lines) == CommandResult { exit_code: 2, stderr }
 }
 
-fn short_rail() -> List<u8> {
-  after_junk_byte(one_channel(18, [16, 1904, 1312, 512, 514, 513], [(1, :volts_2, 0)]))
-}
-
 test "a comment with a lone CR is refused, whatever the recording" with scenarios {
   outcome = run_on(
     short_rail(),
@@ -863,12 +773,6 @@ test "the option isn't blamed for a missing file name unless it was given" with 
 test "repack refuses the option" with scenarios {
   expect_option_refused(
     each("repack --settling 3 in", "repack in --settling 0", "repack in --settling")
-  )
-}
-
-fn ringing() -> List<u8> {
-  after_junk_byte(
-    one_channel(21, [16, 1904, 1312, 768, 512, 514, 513, 512], [(1, :volts_2, 0)], settling: 1)
   )
 }
 
