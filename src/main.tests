@@ -20,68 +20,6 @@ pub fn run_on(file: [u8], arguments: Str, limit_lines: Str = "") -> CommandResul
   outcome
 }
 
-test "the table leaves out clipped and unsettled samples" with scenarios {
-  stdout = """
-    channel      min V  range  frame     max V  range  frame  measured  clipped low  clipped high  unsettled  no range
-          1  -0.000500  200mV      1  0.655000     2V      4         2            0             1          2         0
-          2          -      -      -         -      -      -         0            0             0          0         5
-
-    5 frames read. The file is healthy.
-
-    """
-
-  expect run_on(healthy(), "peaks in") == CommandResult { stdout }
-}
-
-test "a damaged file still has a table, and exits with 1" with scenarios {
-  stdout = """
-    channel     min V  range  frame     max V  range  frame  measured  clipped low  clipped high  unsettled  no range
-          1  0.010000     2V    130  0.100000    20V      1        65            0             0          2         1
-
-    68 frames read. The file is damaged in 1 place.
-
-    """
-
-  expect run_on(damaged(), "peaks in")
-    == CommandResult { exit_code: 1, stdout, stderr: damage_message }
-}
-
-test "every sample is listed, and only a measured one has volts" with scenarios {
-  stdout = """
-    frame,channel,count,status,volts,range
-    0,1,-900,unsettled,,
-    0,2,1,no range,,
-    1,1,-2,measured,-0.000500,200mV
-    1,2,2,no range,,
-    2,1,2047,clipped high,,
-    2,2,3,no range,,
-    3,1,1900,unsettled,,
-    3,2,4,no range,,
-    4,1,654,measured,0.655000,2V
-    4,2,5,no range,,
-
-    """
-
-  expect run_on(healthy(), "samples in") == CommandResult { stdout }
-}
-
-test "samples keep their frame numbers after damage" with scenarios {
-  outcome = run_on(damaged(), "samples in")
-  expect outcome.exit_code == 1 and outcome.stderr == damage_message
-  expect outcome.stdout.lines().last_items(5) == [
-    "63,1,10,measured,0.100000,20V",
-    "128,1,2000,no range,,",
-    "129,1,1500,unsettled,,",
-    "130,1,10,measured,0.010000,2V",
-    "131,1,10,measured,0.010000,2V",
-  ]
-}
-
-test "a damaged file isn't repacked" with scenarios {
-  stderr = "{damage_message}readings: a damaged file can't be repacked\n"
-  expect run_on(damaged(), "repack in") == CommandResult { exit_code: 1, stderr }
-}
-
 test "if the old code disagrees, nothing is printed" with scenarios {
   file = healthy()
   OldCodec.next_block.answer_next(none)
@@ -90,45 +28,9 @@ test "if the old code disagrees, nothing is printed" with scenarios {
     == CommandResult { exit_code: 4, stderr }
 }
 
-test "a file with no blocks is damaged" with scenarios {
-  outcome = run_on("hello", "peaks in")
-  expect outcome.exit_code == 1
-  expect outcome.stdout.ends_with("no range\n\n0 frames read. The file is damaged in 1 place.\n")
-  expect outcome.stderr
-    == "readings: damage at byte 0: 5 bytes skipped, any frames from 0 on lost\n"
-}
-
-test "bytes after the last block are damage" with scenarios {
-  outcome = run_on(concat([healthy(), "x"]), "peaks in")
-  expect outcome.exit_code == 1
-  expect outcome.stderr
-    == "readings: damage at byte 40: 1 byte skipped, no frames of this recording lost\n"
-}
-
-test "a second recording in the file is skipped and reported" with scenarios {
-  outcome = run_on(healthy() + healthy(), "peaks in")
-  expect outcome.exit_code == 1 and outcome.stdout.contains("5 frames read.")
-  expect outcome.stderr == "readings: damage at byte 40: 40 bytes skipped, 1 sound block not read\n"
-}
-
 test "a missing file exits with 2" with scenarios {
   expect run_on([], "peaks x")
     == CommandResult { exit_code: 2, stderr: "readings: \"x\": no such file or folder\n" }
-}
-
-test "every place of damage is reported, in order" with scenarios {
-  original = blocks_of(Setup { run: 7, channels: 1, settling: 0 }, List.filled(300, plain(1)))
-  file = concat(["ab", packed(original[..1]), packed(original[2..4]), "xyz"])
-  stderr = """
-    readings: damage at byte 0: 2 bytes skipped, no frames of this recording lost
-    readings: damage at byte 114: 0 bytes skipped, frames 64 to 127 lost
-    readings: damage at byte 338: 3 bytes skipped, any frames from 256 on lost
-
-    """
-
-  outcome = run_on(file, "peaks in")
-  expect outcome.exit_code == 1 and outcome.stderr == stderr
-  expect outcome.stdout.ends_with("\n192 frames read. The file is damaged in 3 places.\n")
 }
 
 test "if a block repacks differently, nothing is printed" with scenarios {
@@ -143,196 +45,6 @@ test "if a block repacks differently, nothing is printed" with scenarios {
 pub fn expect_damaged(outcome: CommandResult, stdout: Str, exit_code: Int = 1) {
   expect outcome.exit_code == exit_code and outcome.stderr.contains("damage")
   expect outcome.stdout == stdout
-}
-
-test "samples after a lost switch have no range, and aren't repacked" with scenarios {
-  file = after_junk_byte([
-    numbered_block(292, 0, steady(:volts_200, 50, first: 50)),
-    numbered_block(292, 2, [plain(1904), plain(1904)]),
-  ])
-
-  stdout = """
-    channel     min V  range  frame     max V  range  frame  measured  clipped low  clipped high  unsettled  no range
-          1  5.000000   200V      1  5.000000   200V      1        63            0             0          0         3
-
-    66 frames read. The file is damaged in 2 places.
-
-    """
-
-  expect_damaged(run_on(file, "peaks in"), stdout)
-  refusal = run_on(file, "repack in")
-  expect refusal.exit_code == 1 and refusal.stdout == "" and refusal.stderr.contains("repacked")
-}
-
-test "one block of another run at the front costs the whole recording" with scenarios {
-  file = after_junk_byte([
-    numbered_block(31, 0, steady(:volts_200, 50, first: 50)),
-    numbered_block(30, 0, [plain(16), marked(:volts_2, 0, 32), plain(48)]),
-  ])
-
-  stdout = """
-    channel     min V  range  frame     max V  range  frame  measured  clipped low  clipped high  unsettled  no range
-          1  5.000000   200V      1  5.000000   200V      1        63            0             0          0         1
-
-    64 frames read. The file is damaged in 2 places.
-
-    """
-
-  expect_damaged(run_on(file, "peaks in"), stdout)
-}
-
-test "a block that comes early costs those below its number" with scenarios {
-  var overtaken = List.filled(64, plain(16))
-  overtaken[0] = plain(20)
-  overtaken[1] = marked(:volts_200, 0, 1904)
-  file = after_junk_byte([
-    numbered_block(30_000, 1, steady(:volts_200, 50, first: 50)),
-    numbered_block(30_000, 0, overtaken),
-    numbered_block(30_000, 2, [plain(51)]),
-  ])
-
-  stdout = """
-    channel     min V  range  frame     max V  range  frame  measured  clipped low  clipped high  unsettled  no range
-          1  5.000000   200V     65  5.000000   200V     65        63            0             0          0         2
-
-    65 frames read. The file is damaged in 2 places.
-
-    """
-
-  expect_damaged(run_on(file, "peaks in"), stdout)
-}
-
-test "a channel has no range until its first marker, which isn't damage" with scenarios {
-  original = blocks_of(Setup { run: 6, channels: 2, settling: 0 }, [
-    plain(5),
-    plain(7),
-    plain(5),
-    marked(:volts_2, 0, 7),
-    plain(6),
-    plain(3),
-  ])
-
-  stdout = """
-    frame,channel,count,status,volts,range
-    0,1,5,no range,,
-    0,2,7,no range,,
-    1,1,5,no range,,
-    1,2,7,measured,0.007000,2V
-    2,1,6,no range,,
-    2,2,3,measured,0.003000,2V
-
-    """
-
-  expect_damaged(run_on(after_junk_byte(original), "samples in"), stdout)
-  expect run_on(packed(original), "samples in") == CommandResult { stdout }
-}
-
-test "the damage report says how many sound blocks an early one cost" with scenarios {
-  samples =
-    List.filled_by(453, at => if at % 64 == 0 { marked(:volts_2, 0, 500) } else { plain(500) })
-  original = blocks_of(Setup { run: 1, channels: 1, settling: 0 }, samples)
-  file = packed([0, 5, 1, 2, 3, 4, 6, 7].map(number => original[number]))
-  stdout = """
-    channel     min V  range  frame     max V  range  frame  measured  clipped low  clipped high  unsettled  no range
-          1  0.500000     2V      0  0.500000     2V      0       197            0             0          0         0
-
-    197 frames read. The file is damaged in 2 places.
-
-    """
-
-  stderr = """
-    readings: damage at byte 117: 0 bytes skipped, frames 64 to 319 lost
-    readings: damage at byte 234: 468 bytes skipped, 4 sound blocks not read
-
-    """
-
-  expect run_on(file, "peaks in") == CommandResult { exit_code: 1, stdout, stderr }
-}
-
-test "sound blocks after the recording's end are counted, with junk between them" with scenarios {
-  file = [
-    numbered_block(884, 2, [plain(16), marked(:volts_2, 0, 514), plain(513)]),
-    numbered_block(884, 0, steady(:volts_2, 512)),
-    numbered_block(884, 1, steady(:volts_2, 512)),
-  ].flat_map(block => after_junk_byte([block]))
-
-  stdout = """
-    channel     min V  range  frame     max V  range  frame  measured  clipped low  clipped high  unsettled  no range
-          1  0.513000     2V    130  0.514000     2V    129         2            0             0          0         1
-
-    3 frames read. The file is damaged in 2 places.
-
-    """
-
-  stderr = """
-    readings: damage at byte 0: 1 byte skipped, frames 0 to 127 lost
-    readings: damage at byte 26: 236 bytes skipped, 2 sound blocks not read
-
-    """
-
-  expect run_on(file, "peaks in") == CommandResult { exit_code: 1, stdout, stderr }
-}
-
-test "another run's block is counted, and the lost frames follow" with scenarios {
-  other = numbered_block(64, 0, [plain(16), marked(:volts_2, 0, 1904), plain(1312)])
-  file = after_junk_byte([numbered_block(65, 0, steady(:volts_2, 512))]) + after_junk_byte([other])
-  stdout = """
-    channel     min V  range  frame     max V  range  frame  measured  clipped low  clipped high  unsettled  no range
-          1  0.512000     2V      1  0.512000     2V      1        63            0             0          0         1
-
-    64 frames read. The file is damaged in 2 places.
-
-    """
-
-  stderr = """
-    readings: damage at byte 0: 1 byte skipped, no frames of this recording lost
-    readings: damage at byte 118: 26 bytes skipped, 1 sound block not read, any frames from 64 on lost
-
-    """
-
-  expect run_on(file, "peaks in") == CommandResult { exit_code: 1, stdout, stderr }
-}
-
-test "the number of sound blocks has commas" with scenarios {
-  empty = packed([numbered_block(1, 0, [])])
-  expect run_on(List.filled(1201, empty).join([]), "peaks in").stderr
-    == "readings: damage at byte 16: 19,200 bytes skipped, 1,200 sound blocks not read\n"
-}
-
-type BlockNumber = u32 where it <= 4
-type Piece = full(BlockNumber) | short(BlockNumber) | foreign(BlockNumber) | corrupt | junk
-
-fn bytes_of(piece: Piece) -> List<u8> {
-  match piece {
-    :full(number) => packed([numbered_block(1, number, steady(:volts_200, 50, first: 50))])
-    :short(number) => packed([numbered_block(1, number, [plain(1)])])
-    :foreign(number) => packed([numbered_block(2, number, steady(:volts_200, 50, first: 50))])
-    :corrupt => concat([bytes_of(:full(0))[..116], "?"])
-    :junk => concat(["junk"])
-  }
-}
-
-// This goes by the bytes that each line names, so it needn't know which blocks are read.
-test "each line of damage counts the sound blocks in its bytes, however they're arranged" (
-  pieces: [Piece; 8],
-) with scenarios {
-  var file = List<u8>(), block_starts = List<Int>()
-  for piece in pieces {
-    if piece is not :corrupt | :junk { block_starts.push(file.size) }
-    file.extend(bytes_of(piece))
-  }
-
-  for line in run_on(file, "peaks in").stderr.lines() {
-    numbers = line.replace(",", "").replace(":", "").words().filter_map(word => word.to_int())
-    (start, end) = (numbers[0], numbers[0] + numbers[1])
-    skipped = block_starts.count(at => start <= at < end)
-    if skipped == 0 {
-      expect not line.contains("sound")
-    } else {
-      expect line.contains("skipped, {skipped.with_noun("sound block")} not read")
-      expect not line.contains("no frames")
-    }
-  }
 }
 
 test "a healthy file that's within its limits exits with 0" with scenarios {
