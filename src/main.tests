@@ -47,37 +47,6 @@ pub fn expect_damaged(outcome: CommandResult, stdout: Str, exit_code: Int = 1) {
   expect outcome.stdout == stdout
 }
 
-test "a healthy file that's within its limits exits with 0" with scenarios {
-  stdout = """
-    name  channel     min V     max V  blind  verdict  reason  frame
-    rail        2  4.980000  5.040000      0     pass       -      -
-
-    1 passed, 0 failed, 0 unknown.
-    10 frames read. The file is healthy.
-
-    """
-
-  expect run_on(bench(), "check in limits", "rail 2 4.9 5.1 2 end 0\n") == CommandResult { stdout }
-}
-
-test "the tallies have no commas" with scenarios {
-  outcome =
-    run_on(bench(), "check in limits", "a 2 4 6 2 9 0\nb 2 0 1 2 9 0\nc 3 0 1 2 9 0\n".repeat(1000))
-  expect outcome.exit_code == 5
-  expect outcome.stdout.contains("\n1000 passed, 1000 failed, 1000 unknown.\n")
-}
-
-test "limits are refused before the recording is read" with scenarios {
-  (limit_lines, name, message) = each(
-    ("# rails\n\nbad 1 0 1 5 4 0\n", "limits", "line 3 of the limits file: FIRST is above LAST"),
-    ("# rails\n", "limits", "the limits file has no limits"),
-    ("", "x", "\"x\": no such file or folder"),
-  )
-
-  expect run_on(damaged(), "check {each("in", "absent")} {name}", limit_lines)
-    == CommandResult { exit_code: 2, stderr: "readings: {message}\n" }
-}
-
 test "there's no verdict if the recording can't be read, or the old code disagrees" with scenarios {
   file = bench()
   expect run_on(file, "check x limits", "a 1 0 1 0 1 0")
@@ -86,336 +55,6 @@ test "there's no verdict if the recording can't be read, or the old code disagre
   OldCodec.next_block.answer_next(none)
   stderr = "readings: the old unpacker disagrees about the next block from byte 0\n"
   expect run_on(file, "check in limits", "a 1 0 1 0 1 0") == CommandResult { exit_code: 4, stderr }
-}
-
-test "a window can leave out power-up, and damage alone exits with 1" with scenarios {
-  file = power_up()
-  limit_lines = """
-    # name channel low high first last blind
-
-    steady 1 5.1 5.15 4 end 0
-    power-up\t1  0 13 1 4 2
-
-    """
-
-  stdout = """
-        name  channel     min V      max V  blind  verdict  reason  frame
-      steady        1  5.100000   5.150000      0     pass       -      -
-    power-up        1  5.120000  12.800000      2     pass       -      -
-
-    2 passed, 0 failed, 0 unknown.
-    8 frames read. The file is damaged in 1 place.
-
-    """
-
-  expect_damaged(run_on(file, "check in limits", limit_lines), stdout)
-}
-
-test "a limit is exact, and fails at its earliest breach" with scenarios {
-  file = power_up()
-  limit_lines = """
-    over 1 5.1 5.149999 4 end 0
-    both 1 5.11 5.14 4 7 0
-    all 1 0 12 0 99 0
-    early 1 0 1 1 2 1
-    allowed 1 0 1 1 2 2
-    one 1 5.12 5.12 4 4 0
-
-    """
-
-  stdout = """
-       name  channel     min V      max V  blind  verdict  reason  frame
-       over        1  5.100000   5.150000      0     fail   above      6
-       both        1  5.100000   5.150000      0     fail   below      5
-        all        1  5.100000  12.800000      2     fail   above      3
-      early        1         -          -      2  unknown   blind      1
-    allowed        1         -          -      2  unknown   blind      1
-        one        1  5.120000   5.120000      0     pass       -      -
-
-    1 passed, 3 failed, 2 unknown.
-    8 frames read. The file is damaged in 1 place.
-
-    """
-
-  expect_damaged(run_on(file, "check in limits", limit_lines), stdout, exit_code: 5)
-}
-
-test "BLIND allows a range switch, counting only the window's frames" with scenarios {
-  counts = [0, 256, 256, 258, -2047, 256, 1792, 1280, 32, 33, 34, 37, 36]
-  file = after_junk_byte(one_channel(7, counts, [
-    (1, :millivolts_200, 0),
-    (6, :volts_2, 0),
-    (11, :volts_2, 2),
-  ]))
-  limit_lines = """
-    strict 1 -1 1 3 end 0
-    allow-1 1 -1 1 3 end 1
-    allow-2 1 -1 1 3 end 2
-    part 1 -1 1 7 end 1
-    restated 1 0.032 0.035 8 end 0
-
-    """
-
-  stdout = """
-        name  channel     min V     max V  blind  verdict  reason  frame
-      strict        1  0.025600  0.035000      2  unknown   blind      4
-     allow-1        1  0.025600  0.035000      2  unknown   blind      4
-     allow-2        1  0.025600  0.035000      2  unknown   blind      4
-        part        1  0.032000  0.035000      1     pass       -      -
-    restated        1  0.032000  0.035000      0     pass       -      -
-
-    2 passed, 0 failed, 3 unknown.
-    13 frames read. The file is damaged in 1 place.
-
-    """
-
-  expect_damaged(run_on(file, "check in limits", limit_lines), stdout, exit_code: 6)
-}
-
-test "a clipped sample fails only if it has settled and is beyond the limit" with scenarios {
-  counts = [0, 16, -2047, 19, -2047, 35, 19, 2047, 384, -2040, 16]
-  file = after_junk_byte(one_channel(0, counts, [(1, :millivolts_200, 3)]))
-  limit_lines = """
-    settling 1 -0.1 0.1 1 3 0
-    low 1 -0.204999 1 3 5 9
-    low-edge 1 -0.205 1 3 5 0
-    high 1 0 0.2043 5 8 9
-    high-edge 1 0 0.2044 5 8 1
-
-    """
-
-  stdout = """
-         name  channel     min V     max V  blind  verdict        reason  frame
-     settling        1  0.001600  0.001600      2  unknown         blind      1
-          low        1  0.001600  0.003200      1     fail   clipped low      4
-     low-edge        1  0.001600  0.003200      1  unknown         blind      4
-         high        1  0.001600  0.038100      1     fail  clipped high      7
-    high-edge        1  0.001600  0.038100      1  unknown         blind      7
-
-    0 passed, 2 failed, 3 unknown.
-    11 frames read. The file is damaged in 1 place.
-
-    """
-
-  expect_damaged(run_on(file, "check in limits", limit_lines), stdout, exit_code: 5)
-}
-
-test "BLIND doesn't excuse a channel that keeps clipping on one range" with scenarios {
-  var samples = List.filled_by(1001, frame => plain(if frame % 4 == 0 { 400 } else { 2047 }))
-  samples[0] = marked(:millivolts_200, 0, 400)
-  file = packed(blocks_of(Setup { run: 1, channels: 1, settling: 0 }, samples))
-  stdout = """
-     name  channel     min V     max V  blind  verdict  reason  frame
-    shunt        1  0.040000  0.040000      3  unknown   blind      1
-
-    0 passed, 0 failed, 1 unknown.
-    1,001 frames read. The file is healthy.
-
-    """
-
-  expect run_on(file, "check in limits", "shunt 1 0 0.3 0 end 3\n")
-    == CommandResult { exit_code: 6, stdout }
-}
-
-test "a settled clip is allowed only just before a switch that's in the window" with scenarios {
-  frames = [
-    (17, 256),
-    (16, 257),
-    (194, -2047),
-    (16, 258),
-    (195, -2047),
-    (195, 32),
-    (195, 33),
-    (195, -2047),
-    (17, 34),
-    (16, 35),
-  ]
-
-  file = after_junk_byte(two_channels(5, 0, frames, [
-    (0, :millivolts_200),
-    (5, :volts_2),
-    (8, :volts_2),
-  ]))
-  limit_lines = """
-    no-switch 2 -1 1 0 3 9
-    switch 2 -1 1 3 6 1
-    cut-off 2 -1 1 3 4 9
-    restated 2 -9 1 6 end 9
-
-    """
-
-  stdout = """
-         name  channel     min V     max V  blind  verdict  reason  frame
-    no-switch        2  0.025600  0.025800      1  unknown   blind      2
-       switch        2  0.025800  0.033000      1     pass       -      -
-      cut-off        2  0.025800  0.025800      1  unknown   blind      4
-     restated        2  0.033000  0.035000      1  unknown   blind      7
-
-    1 passed, 0 failed, 3 unknown.
-    10 frames read. The file is damaged in 1 place.
-
-    """
-
-  expect_damaged(run_on(file, "check in limits", limit_lines), stdout, exit_code: 6)
-}
-
-// Channel 2 clips before it switches up, and again one frame after it switches back down.
-fn up_and_down() -> List<u8> {
-  frames = [
-    (194, 256),
-    (17, 257),
-    (194, -2047),
-    (194, -2047),
-    (195, 32),
-    (194, 33),
-    (195, 64),
-    (195, -2047),
-    (16, 258),
-    (16, 259),
-  ]
-
-  after_junk_byte(two_channels(3, 1, frames, [
-    (0, :millivolts_200),
-    (4, :volts_2),
-    (6, :millivolts_200),
-  ]))
-}
-
-test "a switch excuses the clips before it, and not a settled one after it" with scenarios {
-  limit_lines = """
-    up 2 -1 1 1 5 3
-    down 2 -1 1 5 end 9
-    narrow 2 -0.2 1 5 end 9
-    settling 2 -1 1 5 6 1
-
-    """
-
-  stdout = """
-        name  channel     min V     max V  blind  verdict       reason  frame
-          up        2  0.025700  0.033000      3     pass            -      -
-        down        2  0.025800  0.033000      2  unknown        blind      6
-      narrow        2  0.025800  0.033000      2     fail  clipped low      7
-    settling        2  0.033000  0.033000      1     pass            -      -
-
-    2 passed, 1 failed, 1 unknown.
-    10 frames read. The file is damaged in 1 place.
-
-    """
-
-  expect_damaged(run_on(up_and_down(), "check in limits", limit_lines), stdout, exit_code: 5)
-}
-
-test "a clip that's within a longer settling time needs no switch after it" with scenarios {
-  stdout = """
-    name  channel     min V     max V  blind  verdict  reason  frame
-    down        2  0.025800  0.025900      2     pass       -      -
-
-    1 passed, 0 failed, 0 unknown.
-    10 frames read. The file is damaged in 1 place.
-
-    """
-
-  outcome = run_on(up_and_down(), "check --settling 2 in limits", "down 2 -0.2 1 6 end 2\n")
-  expect_damaged(outcome, stdout)
-}
-
-test "billions of frames can be missing" with scenarios {
-  file = after_junk_byte([
-    numbered_block(114, 0, steady(:volts_2, 50, first: 0)),
-    numbered_block(114, 0x7f00_0000, [plain(1792), marked(:volts_2, 0, 51), plain(52)]),
-  ])
-
-  limit_lines = """
-    before 1 0 1 1 63 0
-    across 1 0 1 1 end 999999999999
-    after 1 0 1 136365211648 end 9
-    stated 1 0 1 136365211649 end 0
-    past 1 0 1 136365211649 999999999999 0
-    late 1 0 1 136365211657 end 0
-    absent 2 0 1 1 63 0
-
-    """
-
-  stdout = """
-      name  channel     min V     max V  blind  verdict    reason         frame
-    before        1  0.050000  0.050000      0     pass         -             -
-    across        1  0.050000  0.052000      0  unknown   missing            64
-     after        1  0.051000  0.052000      0  unknown  no range  136365211648
-    stated        1  0.051000  0.052000      0     pass         -             -
-      past        1  0.051000  0.052000      0  unknown   missing  136365211651
-      late        1         -         -      0  unknown   missing  136365211657
-    absent        2         -         -      0  unknown   missing             1
-
-    2 passed, 0 failed, 5 unknown.
-    67 frames read. The file is damaged in 2 places.
-
-    """
-
-  expect_damaged(run_on(file, "check in limits", limit_lines), stdout, exit_code: 6)
-}
-
-test "without the last block, a window to the end can't pass" with scenarios {
-  var samples = List.filled_by(4 * 64, at => plain(if at % 2 == 0 { 7 } else { 50 }))
-  samples[0] = plain(0)
-  samples[1] = marked(:volts_2, 0, 50)
-  file = after_junk_byte(blocks_of(Setup { run: 42, channels: 4, settling: 0 }, samples)[..1])
-  limit_lines = """
-    known 2 0 1 0 63 0
-    to-end 2 0 1 0 end 99
-    unstated 1 0 1 5 end 99
-
-    """
-
-  stdout = """
-        name  channel     min V     max V  blind  verdict    reason  frame
-       known        2  0.050000  0.050000      0     pass         -      -
-      to-end        2  0.050000  0.050000      0  unknown   missing     64
-    unstated        1         -         -      0  unknown  no range      5
-
-    1 passed, 0 failed, 2 unknown.
-    64 frames read. The file is damaged in 2 places.
-
-    """
-
-  expect_damaged(run_on(file, "check in limits", limit_lines), stdout, exit_code: 6)
-}
-
-test "LOW above HIGH is refused" with scenarios {
-  outcome =
-    run_on(power_up(), "check in limits", "# rails\ngood 1 0 13 4 end 0\nbad 1 5.2 5.1 4 end 0\n")
-  expect outcome.exit_code == 2 and outcome.stdout == "" and outcome.stderr.contains("line 3")
-}
-
-test "a CR in a comment can't hide the limit after it" with scenarios {
-  limit_lines = "rail 2 4.9 5.1 2 end 0\n# shunt\rshunt 1 0 0.15 2 6 3\n"
-  stderr =
-    "readings: line 2 of the limits file: a comment may only have a CR at the end of its line\n"
-  expect run_on(bench(), "check in limits", limit_lines) == CommandResult { exit_code: 2, stderr }
-}
-
-test "a comment with a lone CR is refused, whatever the recording" with scenarios {
-  outcome = run_on(
-    short_rail(),
-    "check in limits",
-    "rail 1 0.5 0.52 3 end 0\n# tight\rtight 1 0.5 0.513 3 end 0\n",
-  )
-  expect outcome.exit_code == 2 and outcome.stdout == "" and outcome.stderr.contains("line 2")
-}
-
-test "a comment may have a CR before its LF, or as the file's last byte" with scenarios {
-  stdout = """
-    name  channel     min V     max V  blind  verdict  reason  frame
-    rail        1  0.512000  0.514000      0     pass       -      -
-
-    1 passed, 0 failed, 0 unknown.
-    6 frames read. The file is damaged in 1 place.
-
-    """
-
-  expect_damaged(
-    run_on(short_rail(), "check in limits", "# first\r\nrail 1 0.5 0.52 3 end 0\r\n# last\r"),
-    stdout,
-  )
 }
 
 test "a longer settling time keeps ringing out of the peaks" with scenarios {

@@ -1,0 +1,158 @@
+// Which spells of clipped or unsettled frames a limit's BLIND allows.
+import server/scenarios { CommandResult }
+import ../blocks { Setup }
+import ../main { expect_damaged, run_on }
+import ../recordings {
+  after_junk_byte, blocks_of, marked, one_channel, packed, plain, two_channels,
+}
+
+test "BLIND allows a range switch, counting only the window's frames" with scenarios {
+  counts = [0, 256, 256, 258, -2047, 256, 1792, 1280, 32, 33, 34, 37, 36]
+  file = after_junk_byte(one_channel(7, counts, [
+    (1, :millivolts_200, 0),
+    (6, :volts_2, 0),
+    (11, :volts_2, 2),
+  ]))
+  limit_lines = """
+    strict 1 -1 1 3 end 0
+    allow-1 1 -1 1 3 end 1
+    allow-2 1 -1 1 3 end 2
+    part 1 -1 1 7 end 1
+    restated 1 0.032 0.035 8 end 0
+
+    """
+
+  stdout = """
+        name  channel     min V     max V  blind  verdict  reason  frame
+      strict        1  0.025600  0.035000      2  unknown   blind      4
+     allow-1        1  0.025600  0.035000      2  unknown   blind      4
+     allow-2        1  0.025600  0.035000      2  unknown   blind      4
+        part        1  0.032000  0.035000      1     pass       -      -
+    restated        1  0.032000  0.035000      0     pass       -      -
+
+    2 passed, 0 failed, 3 unknown.
+    13 frames read. The file is damaged in 1 place.
+
+    """
+
+  expect_damaged(run_on(file, "check in limits", limit_lines), stdout, exit_code: 6)
+}
+
+test "BLIND doesn't excuse a channel that keeps clipping on one range" with scenarios {
+  var samples = List.filled_by(1001, frame => plain(if frame % 4 == 0 { 400 } else { 2047 }))
+  samples[0] = marked(:millivolts_200, 0, 400)
+  file = packed(blocks_of(Setup { run: 1, channels: 1, settling: 0 }, samples))
+  stdout = """
+     name  channel     min V     max V  blind  verdict  reason  frame
+    shunt        1  0.040000  0.040000      3  unknown   blind      1
+
+    0 passed, 0 failed, 1 unknown.
+    1,001 frames read. The file is healthy.
+
+    """
+
+  expect run_on(file, "check in limits", "shunt 1 0 0.3 0 end 3\n")
+    == CommandResult { exit_code: 6, stdout }
+}
+
+test "a settled clip is allowed only just before a switch that's in the window" with scenarios {
+  frames = [
+    (17, 256),
+    (16, 257),
+    (194, -2047),
+    (16, 258),
+    (195, -2047),
+    (195, 32),
+    (195, 33),
+    (195, -2047),
+    (17, 34),
+    (16, 35),
+  ]
+
+  file = after_junk_byte(two_channels(5, 0, frames, [
+    (0, :millivolts_200),
+    (5, :volts_2),
+    (8, :volts_2),
+  ]))
+  limit_lines = """
+    no-switch 2 -1 1 0 3 9
+    switch 2 -1 1 3 6 1
+    cut-off 2 -1 1 3 4 9
+    restated 2 -9 1 6 end 9
+
+    """
+
+  stdout = """
+         name  channel     min V     max V  blind  verdict  reason  frame
+    no-switch        2  0.025600  0.025800      1  unknown   blind      2
+       switch        2  0.025800  0.033000      1     pass       -      -
+      cut-off        2  0.025800  0.025800      1  unknown   blind      4
+     restated        2  0.033000  0.035000      1  unknown   blind      7
+
+    1 passed, 0 failed, 3 unknown.
+    10 frames read. The file is damaged in 1 place.
+
+    """
+
+  expect_damaged(run_on(file, "check in limits", limit_lines), stdout, exit_code: 6)
+}
+
+// Channel 2 clips before it switches up, and again one frame after it switches back down.
+fn up_and_down() -> List<u8> {
+  frames = [
+    (194, 256),
+    (17, 257),
+    (194, -2047),
+    (194, -2047),
+    (195, 32),
+    (194, 33),
+    (195, 64),
+    (195, -2047),
+    (16, 258),
+    (16, 259),
+  ]
+
+  after_junk_byte(two_channels(3, 1, frames, [
+    (0, :millivolts_200),
+    (4, :volts_2),
+    (6, :millivolts_200),
+  ]))
+}
+
+test "a switch excuses the clips before it, and not a settled one after it" with scenarios {
+  limit_lines = """
+    up 2 -1 1 1 5 3
+    down 2 -1 1 5 end 9
+    narrow 2 -0.2 1 5 end 9
+    settling 2 -1 1 5 6 1
+
+    """
+
+  stdout = """
+        name  channel     min V     max V  blind  verdict       reason  frame
+          up        2  0.025700  0.033000      3     pass            -      -
+        down        2  0.025800  0.033000      2  unknown        blind      6
+      narrow        2  0.025800  0.033000      2     fail  clipped low      7
+    settling        2  0.033000  0.033000      1     pass            -      -
+
+    2 passed, 1 failed, 1 unknown.
+    10 frames read. The file is damaged in 1 place.
+
+    """
+
+  expect_damaged(run_on(up_and_down(), "check in limits", limit_lines), stdout, exit_code: 5)
+}
+
+test "a clip that's within a longer settling time needs no switch after it" with scenarios {
+  stdout = """
+    name  channel     min V     max V  blind  verdict  reason  frame
+    down        2  0.025800  0.025900      2     pass       -      -
+
+    1 passed, 0 failed, 0 unknown.
+    10 frames read. The file is damaged in 1 place.
+
+    """
+
+  outcome = run_on(up_and_down(), "check --settling 2 in limits", "down 2 -0.2 1 6 end 2\n")
+  expect_damaged(outcome, stdout)
+}
