@@ -1,12 +1,6 @@
-// These tests run the real main on a simulated machine.
+// Helpers that run the real main on a simulated machine. The tests that use them are in
+// end_to_end/, which has a file for each subject.
 import server/scenarios { CommandResult, run_command, write_file }
-import ./blocks { Block, Count, Marker, Range, Sample, Setup }
-import ./end_to_end/files { bench, damage_message, damaged, healthy, power_up, ringing, short_rail }
-import ./old_codec { OldCodec }
-import ./recordings {
-  after_junk_byte, blocks_of, marked, numbered_block, one_channel, packed, plain, steady,
-  two_channels,
-}
 
 // Runs a command on a machine that has `file` under the name in, and `limit_lines` under limits.
 pub fn run_on(file: [u8], arguments: Str, limit_lines: Str = "") -> CommandResult {
@@ -20,241 +14,8 @@ pub fn run_on(file: [u8], arguments: Str, limit_lines: Str = "") -> CommandResul
   outcome
 }
 
-test "if the old code disagrees, nothing is printed" with scenarios {
-  file = healthy()
-  OldCodec.next_block.answer_next(none)
-  stderr = "readings: the old unpacker disagrees about the next block from byte 0\n"
-  expect run_on(file, each("peaks in", "samples in", "repack in"))
-    == CommandResult { exit_code: 4, stderr }
-}
-
-test "a missing file exits with 2" with scenarios {
-  expect run_on([], "peaks x")
-    == CommandResult { exit_code: 2, stderr: "readings: \"x\": no such file or folder\n" }
-}
-
-test "if a block repacks differently, nothing is printed" with scenarios {
-  file = healthy()
-  OldCodec.pack.answer_next(copy file[1..])
-  stderr = "readings: the old packer doesn't restore the block at byte 0\n"
-  expect run_on(file, each("peaks in", "samples in", "repack in"))
-    == CommandResult { exit_code: 4, stderr }
-}
-
 // Expects a run that reported damage, and printed `stdout` all the same.
 pub fn expect_damaged(outcome: CommandResult, stdout: Str, exit_code: Int = 1) {
   expect outcome.exit_code == exit_code and outcome.stderr.contains("damage")
   expect outcome.stdout == stdout
-}
-
-test "there's no verdict if the recording can't be read, or the old code disagrees" with scenarios {
-  file = bench()
-  expect run_on(file, "check x limits", "a 1 0 1 0 1 0")
-    == CommandResult { exit_code: 2, stderr: "readings: \"x\": no such file or folder\n" }
-
-  OldCodec.next_block.answer_next(none)
-  stderr = "readings: the old unpacker disagrees about the next block from byte 0\n"
-  expect run_on(file, "check in limits", "a 1 0 1 0 1 0") == CommandResult { exit_code: 4, stderr }
-}
-
-test "a longer settling time keeps ringing out of the peaks" with scenarios {
-  stdout = """
-    channel     min V  range  frame     max V  range  frame  measured  clipped low  clipped high  unsettled  no range
-          1  0.513000     2V      9  0.513000     2V      9         1            0             1          8         0
-          2  4.980000    20V      8  5.040000    20V      6         6            0             0          4         0
-
-    10 frames read. The file is healthy.
-
-    """
-
-  arguments = each("peaks --settling 4 in", "peaks in --settling 4", "peaks in --settling=4")
-  expect run_on(bench(), arguments) == CommandResult { stdout }
-}
-
-test "the option never shortens the file's own settling time" with scenarios {
-  (command, limit_lines) = (each("peaks in", "samples in", "check in limits"), "a 1 0 1 0 end 9")
-  expect run_on(bench(), "{command} --settling {each(0, 1, 2)}", limit_lines)
-    == run_on(bench(), command, limit_lines)
-}
-
-test "a shorter settling time gives no message" with scenarios {
-  stdout = """
-    channel     min V  range  frame     max V  range  frame  measured  clipped low  clipped high  unsettled  no range
-          1  0.512000     2V      3  0.514000     2V      4         3            0             0          2         1
-
-    6 frames read. The file is damaged in 1 place.
-
-    """
-
-  stderr = "readings: damage at byte 0: 1 byte skipped, no frames of this recording lost\n"
-  expect run_on(short_rail(), "peaks --settling 0 in")
-    == CommandResult { exit_code: 1, stdout, stderr }
-}
-
-test "a clipped sample among the first N fails no limit, and the next one does" with scenarios {
-  (settling, exit_code) = each((5, 6), (4, 5))
-  outcome = run_on(bench(), "check in --settling {settling} limits", "shunt 1 0 0.15 2 6 3")
-  expect outcome.exit_code == exit_code
-}
-
-// Whether or not the files are there, the only complaint is about the option.
-fn expect_option_refused(arguments: Str) {
-  outcome = run_on(damaged(), arguments, "malformed")
-  expect outcome.exit_code == 2 and outcome.stdout == ""
-  expect outcome.stderr.lines().size == 1 and outcome.stderr.contains("--settling")
-}
-
-test "a missing or bad N is refused before any file is read" with scenarios {
-  (command, files) = each(("peaks", "in"), ("samples", "absent"), ("check", "in limits"))
-  option =
-    "--settling{each("", "=", " 256", " -1", " 2.5", " x", " 0x10", " 18446744073709551620")}"
-  expect_option_refused(each("{command} {option} {files}", "{command} {files} {option}"))
-}
-
-test "the option can't be given twice, which could hide a bad N or a longer one" with scenarios {
-  expect_option_refused("peaks --settling {each(9, 256)} in --settling 4")
-}
-
-test "the option isn't blamed for a missing file name unless it was given" with scenarios {
-  stderr = "readings: too few arguments for FILE LIMITS: expected 2 (see --help)\n"
-  expect run_on(bench(), each("check in", "check -- --settling"))
-    == CommandResult { exit_code: 2, stderr }
-}
-
-test "repack refuses the option" with scenarios {
-  expect_option_refused(
-    each("repack --settling 3 in", "repack in --settling 0", "repack in --settling")
-  )
-}
-
-fn ringing_and_clipping() -> List<u8> {
-  counts = [16, 1904, 1312, 2047, 384, -2040, 512, 514, 513, 512]
-  after_junk_byte(one_channel(1, counts, [(1, :volts_2, 0)], settling: 1))
-}
-
-test "N counts from the marker, and isn't added to the file's time" with scenarios {
-  file = ringing()
-  stdout = """
-    channel     min V  range  frame     max V  range  frame  measured  clipped low  clipped high  unsettled  no range
-          1  0.512000     2V      4  0.514000     2V      5         4            0             0          3         1
-
-    8 frames read. The file is damaged in 1 place.
-
-    """
-
-  expect_damaged(run_on(file, "peaks --settling 3 in"), stdout)
-}
-
-test "a new range starts the N samples again, and a new zero doesn't" with scenarios {
-  counts = [16, 1904, 1312, 768, 514, 513, 512, 96, 80, 64, 51, 52]
-  file =
-    after_junk_byte(one_channel(2, counts, [(1, :volts_2, 0), (4, :volts_2, 2), (7, :volts_20, 1)]))
-  stdout = """
-    frame,channel,count,status,volts,range
-    0,1,16,no range,,
-    1,1,1904,unsettled,,
-    2,1,1312,unsettled,,
-    3,1,768,unsettled,,
-    4,1,514,unsettled,,
-    5,1,513,measured,0.511000,2V
-    6,1,512,measured,0.510000,2V
-    7,1,96,unsettled,,
-    8,1,80,unsettled,,
-    9,1,64,unsettled,,
-    10,1,51,unsettled,,
-    11,1,52,measured,0.510000,20V
-
-    """
-
-  expect_damaged(run_on(file, "samples in --settling 4"), stdout)
-}
-
-test "each channel counts its own N samples" with scenarios {
-  var samples =
-    [16, 1904, 17, 1312, 100, 768, 101, 512, 102, 514, 103, 513].map(count => plain(i16(count)))
-  samples[1] = marked(:volts_2, 0, 1904)
-  samples[4] = marked(:millivolts_200, 0, 100)
-  file = after_junk_byte(blocks_of(Setup { run: 1, channels: 2, settling: 0 }, samples))
-  stdout = """
-    frame,channel,count,status,volts,range
-    0,1,16,no range,,
-    0,2,1904,unsettled,,
-    1,1,17,no range,,
-    1,2,1312,unsettled,,
-    2,1,100,unsettled,,
-    2,2,768,measured,0.768000,2V
-    3,1,101,unsettled,,
-    3,2,512,measured,0.512000,2V
-    4,1,102,measured,0.010200,200mV
-    4,2,514,measured,0.514000,2V
-    5,1,103,measured,0.010300,200mV
-    5,2,513,measured,0.513000,2V
-
-    """
-
-  expect_damaged(run_on(file, "samples --settling 2 in"), stdout)
-}
-
-test "the N samples are a spell, and BLIND isn't adjusted" with scenarios {
-  limit_lines = """
-    strict 1 0.5 0.52 1 end 4
-    lenient 1 0.5 0.52 1 end 5
-    tight 1 0.5 0.513 1 end 5
-
-    """
-
-  stdout = """
-       name  channel     min V     max V  blind  verdict  reason  frame
-     strict        1  0.512000  0.514000      5  unknown   blind      1
-    lenient        1  0.512000  0.514000      5     pass       -      -
-      tight        1  0.512000  0.514000      5     fail   above      7
-
-    1 passed, 1 failed, 1 unknown.
-    10 frames read. The file is damaged in 1 place.
-
-    """
-
-  outcome = run_on(ringing_and_clipping(), "check --settling 5 in limits", limit_lines)
-  expect_damaged(outcome, stdout, exit_code: 5)
-}
-
-test "N can outlast the recording" with scenarios {
-  file = ringing_and_clipping()
-  stdout = """
-    channel  min V  range  frame  max V  range  frame  measured  clipped low  clipped high  unsettled  no range
-          1      -      -      -      -      -      -         0            0             1          8         1
-
-    10 frames read. The file is damaged in 1 place.
-
-    """
-
-  expect_damaged(run_on(file, "peaks in --settling 255"), stdout)
-}
-
-test "the N samples start again after damage" with scenarios {
-  setup = Setup { run: 46, channels: 1, settling: 1 }
-  var first = List.filled(64, plain(512))
-  first[0] = plain(16)
-  first[1] = marked(:volts_2, 0, 1904)
-  var last = [512, 1312, 768, 640, 514, 513].map(count => plain(i16(count)))
-  last[1] = marked(:volts_2, 0, 1312)
-  file = after_junk_byte([
-    Block { setup, number: 0, samples: first },
-    Block { setup, number: 2, samples: last },
-  ])
-
-  stdout = """
-    channel     min V  range  frame     max V  range  frame  measured  clipped low  clipped high  unsettled  no range
-          1  0.512000     2V      4  0.514000     2V    132        62            0             0          6         2
-
-    70 frames read. The file is damaged in 2 places.
-
-    """
-
-  expect_damaged(run_on(file, "peaks --settling 3 in"), stdout)
-}
-
-test "256 is too long, and repack takes no N at all" with scenarios {
-  outcome = run_on(ringing(), each("peaks --settling 256 in", "repack --settling 3 in"))
-  expect outcome.exit_code == 2 and outcome.stdout == "" and outcome.stderr.contains("settling")
 }
