@@ -3,12 +3,18 @@
 import server/scenarios { CommandResult, run_command, write_file }
 
 // Runs a command on a machine that has `file` under the name in, and `limit_lines` under limits.
-pub fn run_on(file: [u8], arguments: Str, limit_lines: Str = "") -> CommandResult {
+// `input` is its standard input.
+pub fn run_on(
+  file: [u8],
+  arguments: Str,
+  limit_lines: Str = "",
+  input: [u8] = [],
+) -> CommandResult {
   var outcome = CommandResult {}
   scenarios.run(main, autostart: false, () => {
     write_file("in", file)
     write_file("limits", limit_lines)
-    outcome = run_command(arguments)
+    outcome = run_command(arguments, input)
   })
 
   outcome

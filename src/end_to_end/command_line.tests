@@ -18,7 +18,7 @@ test "a missing or bad N is refused before any file is read" with scenarios {
 }
 
 test "the option can't be given twice, which could hide a bad N or a longer one" with scenarios {
-  expect_option_refused("peaks --settling {each(9, 256)} in --settling 4")
+  expect_option_refused("{each("peaks", "samples")} --settling {each(9, 256)} in --settling 4")
 }
 
 test "the option isn't blamed for a missing file name unless it was given" with scenarios {

@@ -61,6 +61,18 @@ test "a file with no blocks is damaged" with scenarios {
     == "readings: damage at byte 0: 5 bytes skipped, any frames from 0 on lost\n"
 }
 
+test "an empty file is damaged" with scenarios {
+  stdout = """
+    channel  min V  range  frame  max V  range  frame  measured  clipped low  clipped high  unsettled  no range
+
+    0 frames read. The file is damaged in 1 place.
+
+    """
+
+  stderr = "readings: damage at byte 0: 0 bytes skipped, any frames from 0 on lost\n"
+  expect run_on([], "peaks in") == CommandResult { exit_code: 1, stdout, stderr }
+}
+
 test "bytes after the last block are damage" with scenarios {
   outcome = run_on(concat([healthy(), "x"]), "peaks in")
   expect outcome.exit_code == 1

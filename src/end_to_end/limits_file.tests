@@ -7,6 +7,7 @@ test "limits are refused before the recording is read" with scenarios {
   (limit_lines, name, message) = each(
     ("# rails\n\nbad 1 0 1 5 4 0\n", "limits", "line 3 of the limits file: FIRST is above LAST"),
     ("# rails\n", "limits", "the limits file has no limits"),
+    ("# rail 2 4.9 5.1 2 end 0\n\n", "limits", "the limits file has no limits"),
     ("", "x", "\"x\": no such file or folder"),
   )
 

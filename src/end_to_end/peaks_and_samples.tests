@@ -1,8 +1,8 @@
 // What `peaks` and `samples` make of ranges, clipping and switches.
 import server/scenarios { CommandResult }
-import ../blocks { Setup }
+import ../blocks { Range, Setup }
 import ../main { expect_damaged, run_on }
-import ../recordings { after_junk_byte, blocks_of, marked, packed, plain }
+import ../recordings { after_junk_byte, blocks_of, marked, one_channel, packed, plain }
 import ./files { healthy }
 
 test "the table leaves out clipped and unsettled samples" with scenarios {
@@ -16,6 +16,22 @@ test "the table leaves out clipped and unsettled samples" with scenarios {
     """
 
   expect run_on(healthy(), "peaks in") == CommandResult { stdout }
+}
+
+test "of equal peaks on different ranges, the earliest is shown" with scenarios {
+  counts = [16, 1600, 1601, 1600, 16, 100, 50, 1]
+  markers: List<(Int, Range, Int)> = [(1, :millivolts_20, 0), (4, :volts_2, 0), (7, :volts_200, 0)]
+  input = after_junk_byte(one_channel(7, counts, markers, settling: 0))
+  stdout = """
+    channel     min V  range  frame     max V  range  frame  measured  clipped low  clipped high  unsettled  no range
+          1  0.016000   20mV      1  0.100000     2V      5         7            0             0          0         1
+
+    8 frames read. The file is damaged in 1 place.
+
+    """
+
+  stderr = "readings: damage at byte 0: 1 byte skipped, no frames of this recording lost\n"
+  expect run_on([], "peaks -", input: input) == CommandResult { exit_code: 1, stdout, stderr }
 }
 
 test "every sample is listed, and only a measured one has volts" with scenarios {

@@ -2,7 +2,7 @@
 import server/scenarios { CommandResult }
 import ../blocks { Block, Setup }
 import ../main { expect_damaged, run_on }
-import ../recordings { after_junk_byte, blocks_of, marked, one_channel, plain }
+import ../recordings { after_junk_byte, blocks_of, marked, one_channel, plain, steady }
 import ./files { bench, ringing, short_rail }
 
 test "a longer settling time keeps ringing out of the peaks" with scenarios {
@@ -123,6 +123,31 @@ test "the N samples start again after damage" with scenarios {
     """
 
   expect_damaged(run_on(file, "peaks --settling 3 in"), stdout)
+}
+
+test "a block with another settling time is skipped, even if N equals it" with scenarios {
+  setup = Setup { run: 17, channels: 1, settling: 1 }
+  slower = Setup { ..setup, settling: 3 }
+  file = [
+    Block { setup, number: 0, samples: steady(:volts_2, 512) },
+    Block { setup: slower, number: 1, samples: copy steady(:volts_2, 1792)[..7] },
+  ].flat_map(block => after_junk_byte([block]))
+
+  stdout = """
+    channel     min V  range  frame     max V  range  frame  measured  clipped low  clipped high  unsettled  no range
+          1  0.512000     2V      4  0.512000     2V      4        60            0             0          3         1
+
+    64 frames read. The file is damaged in 2 places.
+
+    """
+
+  stderr = """
+    readings: damage at byte 0: 1 byte skipped, no frames of this recording lost
+    readings: damage at byte 118: 32 bytes skipped, 1 sound block not read, any frames from 64 on lost
+
+    """
+
+  expect run_on(file, "peaks --settling=3 in") == CommandResult { exit_code: 1, stdout, stderr }
 }
 
 fn ringing_and_clipping() -> List<u8> {

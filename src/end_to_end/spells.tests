@@ -156,3 +156,40 @@ test "a clip that's within a longer settling time needs no switch after it" with
   outcome = run_on(up_and_down(), "check --settling 2 in limits", "down 2 -0.2 1 6 end 2\n")
   expect_damaged(outcome, stdout)
 }
+
+// Channel 4 clips in frame 63, and states the same range again after a byte of junk.
+test "a range that's stated again after skipped bytes excuses the clip before them" with scenarios {
+  var samples = List.filled_by(4 * 66, at => plain(if at % 4 == 3 { 512 } else { 16 }))
+  samples[3] = marked(:volts_2, 0, 512)
+  samples[4 * 63 + 3] = plain(2047)
+  samples[4 * 64 + 3] = marked(:volts_2, 0, 513)
+  samples[4 * 65 + 3] = plain(514)
+  original = blocks_of(Setup { run: 2129, channels: 4, settling: 0 }, samples)
+  file = original.flat_map(block => after_junk_byte([block]))
+  limit_lines = """
+    across 4 0 3 60 end 1
+    strict 4 0 3 60 end 0
+    cut-off 4 0 3 60 63 9
+
+    """
+
+  stdout = """
+       name  channel     min V     max V  blind  verdict  reason  frame
+     across        4  0.512000  0.514000      1     pass       -      -
+     strict        4  0.512000  0.514000      1  unknown   blind     63
+    cut-off        4  0.512000  0.512000      1  unknown   blind     63
+
+    1 passed, 0 failed, 2 unknown.
+    66 frames read. The file is damaged in 2 places.
+
+    """
+
+  stderr = """
+    readings: damage at byte 0: 1 byte skipped, no frames of this recording lost
+    readings: damage at byte 406: 1 byte skipped, no frames of this recording lost
+
+    """
+
+  expect run_on(file, "check in limits", limit_lines)
+    == CommandResult { exit_code: 6, stdout, stderr }
+}

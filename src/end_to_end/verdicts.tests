@@ -161,6 +161,38 @@ test "without the last block, a window to the end can't pass" with scenarios {
   expect_damaged(run_on(file, "check in limits", limit_lines), stdout, exit_code: 6)
 }
 
+test "if the last block is empty and the one before it was lost, the last frame is missing"
+    with scenarios {
+  file = after_junk_byte([numbered_block(65, 0, steady(:volts_2, 512))])
+    + after_junk_byte([numbered_block(65, 2, [])])
+  limit_lines = """
+    kept 1 0 1 1 63 0
+    to-end 1 0 1 1 end 99
+    last 1 0 1 127 end 0
+
+    """
+
+  stdout = """
+      name  channel     min V     max V  blind  verdict   reason  frame
+      kept        1  0.512000  0.512000      0     pass        -      -
+    to-end        1  0.512000  0.512000      0  unknown  missing     64
+      last        1         -         -      0  unknown  missing    127
+
+    1 passed, 0 failed, 2 unknown.
+    64 frames read. The file is damaged in 2 places.
+
+    """
+
+  stderr = """
+    readings: damage at byte 0: 1 byte skipped, no frames of this recording lost
+    readings: damage at byte 118: 1 byte skipped, frames 64 to 127 lost
+
+    """
+
+  expect run_on(file, "check in limits", limit_lines)
+    == CommandResult { exit_code: 6, stdout, stderr }
+}
+
 test "the tallies have no commas" with scenarios {
   outcome =
     run_on(bench(), "check in limits", "a 2 4 6 2 9 0\nb 2 0 1 2 9 0\nc 3 0 1 2 9 0\n".repeat(1000))
