@@ -1,14 +1,36 @@
-// The program's main promises about what it finds in a file. Each is proved of any survey that
-// `describes` the file, which `Survey.of` is proved to return, and none of this is ever run.
+// The program's main promises about what it finds in a file. Those about a survey hold of any one
+// that `describes` the file, which `Survey.of` is proved to return. None of this is ever run.
 // contents.stet, timeline.stet and window.stet define the terms. main.stet has the promises about
 // what's printed, and about exit codes.
-import ./channel { Value }
+import ./blocks { Located, Sample }
+import ./channel { Reading, Value }
 import ./contents
 import ./limits { Limit }
 import ./peaks { Peak }
 import ./survey { Survey }
 import ./timeline
 import ./window
+
+// No byte is dropped in silence: each is in one of the recording's blocks, or in a gap.
+pub proof fn every_byte_is_accounted_for(file: [u8], recording: [Located], offset: Size) {
+  require offset < file.size
+  claim (any found in recording { found.start <= offset < found.end })
+    or any gap in contents.gaps_in(file, recording) { gap.start <= offset < gap.end }
+}
+
+// The harm that a mix-up would do: a channel's entries are all the samples that are stored for it,
+// each with its own frame, and none of another channel's.
+pub proof fn has_own_samples(file: [u8], index: Size, frame: Size, sample: Sample) {
+  spec recording = contents.recording_in(file)
+
+  require recording.last() is some(last) and index < last.block.setup.channels
+
+  claim timeline.of(recording, index).has(:sample(frame, sample))
+    == any found in recording { timeline.stores(found.block, index, frame, sample) }
+
+  contents.recordings_are_regular(file)
+  timeline.has_samples_of_blocks(recording, index, frame, sample)
+}
 
 // What the table promises: a channel's peaks are true measurements among its own samples in the
 // file, and no such measurement is beyond them.
@@ -76,7 +98,7 @@ pub proof fn verdicts_are_right(survey: Survey, file: [u8], at: Size) {
   claim window.is_right(judge.finding(survey.length()), judge.limit, seen, survey.length())
   claim window.is_longest_spell(seen, judge.longest_spell)
 
-  // A limit that passes meets the conditions of `window.a_pass_is_earned`.
+  // A limit that passes meets the conditions of `a_pass_is_earned`.
   claim (judge.verdict(survey.length()) == :passed) == (judge.finding(survey.length()) is none)
   claim window.is_in_order(seen) and not window.is_blind(seen, judge.limit.first - 1)
 
@@ -88,6 +110,27 @@ pub proof fn verdicts_are_right(survey: Survey, file: [u8], at: Size) {
   contents.recordings_are_regular(file)
   timeline.readings_are_in_order(contents.sound_blocks(file, 0), judge.limit.channel - 1, settling)
   window.inside_keeps_order(judge.limit, readings)
+}
+
+// The harm that a false pass would do: some frame was out of limits, or went unseen for too long.
+pub proof fn a_pass_is_earned(limit: Limit, seen: [(Size, Reading)], length: Size?, frame: Size) {
+  require window.is_in_order(seen),
+    window.is_right(none, limit, seen, length),
+    not window.is_blind(seen, limit.first - 1)
+  require window.has_frame(limit, length, frame)
+  decreases frame
+  claim window.has_measurement(seen)
+  claim window.is_blind(seen, frame)
+    or (window.reading_at(seen, frame) is some(:measured(value))
+      and limit.low <= value.microvolts <= limit.high)
+  claim not window.is_blind_for(seen, frame, limit.blind + 1)
+  claim every last: Size {
+    if frame <= last and window.is_blind_for(seen, frame, last - frame) {
+      not window.is_unanswered_clip(seen, last)
+    }
+  }
+
+  if frame > limit.first { a_pass_is_earned(limit, seen, length, frame - 1) }
 }
 
 // The harm that BLIND could do: a limit passes though the signal left its range and nothing came of
@@ -118,7 +161,7 @@ pub proof fn passed_clips_lead_to_switches(survey: Survey, file: [u8], at: Size,
       settling,
     )
     window.inside_changes_nothing(judge.limit, timeline.readings(entries, settling))
-    window.a_pass_is_earned(judge.limit, seen, survey.length(), clip)
+    a_pass_is_earned(judge.limit, seen, survey.length(), clip)
     prove not window.is_unanswered_clip(seen, next - 1)
     timeline.shown_switches_are_real(entries, settling, next)
     prove timeline.has_switch(entries, next)

@@ -28,22 +28,6 @@ pub spec fn of(recording: [Located], index: Int) -> [Entry] {
     + in_block(last.block, index, last.block.frames())
 }
 
-// The same, as far as the first `frames` frames of the last block.
-pub spec fn partway(recording: [Located], index: Int, frames: Int) -> [Entry] {
-  last = recording.last() else return []
-  earlier = recording[..recording.size - 1]
-  of(earlier, index) + damage_before(earlier, last) + in_block(last.block, index, frames)
-}
-
-pub proof fn grows_by_one_sample(recording: [Located], index: Size, offset: Size) {
-  claim if recording.last()?.block is some(block)
-      and offset < min(block.frames(), 64)
-      and block.samples.get(offset * block.setup.channels + index) is some(sample) {
-    partway(recording, index, offset + 1)
-      == partway(recording, index, offset) + [:sample(block.number * 64 + offset, sample)]
-  }
-}
-
 // Damage before the first block is left out, since there's no range to lose yet.
 spec fn damage_before(earlier: [Located], found: Located) -> [Entry] {
   if not earlier.is_empty() and contents.is_after_damage(earlier, found) { [:damage] } else { [] }
@@ -63,21 +47,8 @@ pub spec fn readings(entries: [Entry], settling: u8) -> [(Size, Reading)] {
   earlier + [(frame, channel.latest_reading(events(entries), settling))]
 }
 
-// The harm that a mix-up would do: a channel's entries are all the samples that are stored for it,
-// each with its own frame, and none of another channel's.
-pub proof fn has_own_samples(file: [u8], index: Size, frame: Size, sample: Sample) {
-  spec recording = contents.recording_in(file)
-
-  require recording.last() is some(last) and index < last.block.setup.channels
-
-  claim of(recording, index).has(:sample(frame, sample))
-    == any found in recording { stores(found.block, index, frame, sample) }
-
-  contents.recordings_are_regular(file)
-  has_samples_of_blocks(recording, index, frame, sample)
-}
-
-spec fn stores(block: Block, index: Size, frame: Size, sample: Sample) -> Bool {
+// Whether `sample` is what the block holds for this channel and frame.
+pub spec fn stores(block: Block, index: Size, frame: Size, sample: Sample) -> Bool {
   offset = frame - block.number * 64
   0 <= offset < block.frames()
     and block.samples.get(offset * block.setup.channels + index) == sample
@@ -129,17 +100,6 @@ spec fn has_settled(entries: [Entry], at: Int, settling: Size, range: Range) -> 
   }
 }
 
-pub proof fn measured_readings_are_true(entries: [Entry], settling: u8, frame: Size, value: Value) {
-  claim readings(entries, settling).has((frame, :measured(value)))
-    == has_measurement(entries, settling, frame, value)
-
-  if not entries.is_empty() {
-    earlier = entries[..entries.size - 1]
-    measured_readings_are_true(earlier, settling, frame, value)
-    latest_reading_is_true(entries, settling, value)
-  }
-}
-
 // Whether the sample at `at` states a range that wasn't in force just before it.
 spec fn is_switch(entries: [Entry], at: Int) -> Bool {
   entries.get(at) is some(:sample(_, sample))
@@ -161,60 +121,5 @@ pub spec fn is_clear_of_switches(entries: [Entry], frame: Int, samples: Size) ->
     entries[at] is :sample(its_frame, _)
       and its_frame == frame
       and every recent in at + 1 - samples..at + 1 { not is_switch(entries, recent) }
-  }
-}
-
-pub proof fn values_are_clear_of_switches(
-  entries: [Entry],
-  settling: u8,
-  frame: Size,
-  reading: Reading,
-) {
-  require reading is :measured(_) | :clipped_low(some(_)) | :clipped_high(some(_))
-  claim if readings(entries, settling).has((frame, reading)) {
-    is_clear_of_switches(entries, frame, settling)
-  }
-
-  if not entries.is_empty() {
-    values_are_clear_of_switches(entries[..entries.size - 1], settling, frame, reading)
-    switches_restart_the_count(entries)
-  }
-}
-
-pub proof fn readings_are_in_order(sound: [Located], index: Size, settling: u8) {
-  spec recording = contents.without_strays(sound)
-
-  require contents.is_regular(recording)
-
-  claim is_in_order_before(of(recording, index), settling, contents.frame_after(recording))
-
-  if sound.last() is some(last) {
-    earlier = contents.without_strays(sound[..sound.size - 1])
-    readings_are_in_order(sound[..sound.size - 1], index, settling)
-    if contents.continues(earlier, last.block) {
-      before = of(earlier, index) + damage_before(earlier, last)
-      block_keeps_order(before, last.block, index, last.block.frames(), settling)
-    }
-  }
-}
-
-pub spec fn is_in_order_before(entries: [Entry], settling: u8, frame: Int) -> Bool {
-  window.is_in_order(readings(entries, settling))
-    and window.frame_after(readings(entries, settling)) <= frame
-}
-
-pub proof fn shown_switches_are_real(entries: [Entry], settling: u8, frame: Int) {
-  spec all = readings(entries, settling)
-
-  require window.is_in_order(all)
-
-  claim if window.shows_switch(window.reading_at(all, frame - 1), window.reading_at(all, frame)) {
-    has_switch(entries, frame)
-  }
-
-  if not entries.is_empty() {
-    earlier = entries[..entries.size - 1]
-    shown_switches_are_real(earlier, settling, frame)
-    switches_start_the_count(entries)
   }
 }

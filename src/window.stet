@@ -4,6 +4,8 @@ import ./channel { Reading }
 import ./judge { Finding, Reason }
 import ./limits { Limit }
 
+part proofs/window
+
 // `length` is the recording's, or none if it lacks its last block.
 pub spec fn has_frame(limit: Limit, length: Size?, frame: Int) -> Bool {
   limit.first <= frame and match limit.last {
@@ -35,33 +37,6 @@ pub spec fn inside(limit: Limit, readings: [(Size, Reading)]) -> [(Size, Reading
   last = readings.last() else return []
   earlier = inside(limit, readings[..readings.size - 1])
   if has_frame(limit, none, last.0) { earlier + [last] } else { earlier }
-}
-
-pub proof fn inside_keeps_order(limit: Limit, readings: [(Size, Reading)]) {
-  require is_in_order(readings)
-  claim is_in_order(inside(limit, readings))
-  claim frame_after(inside(limit, readings)) <= frame_after(readings)
-
-  if not readings.is_empty() { inside_keeps_order(limit, readings[..readings.size - 1]) }
-}
-
-pub proof fn inside_adds_nothing(limit: Limit, readings: [(Size, Reading)], frame: Size) {
-  claim if reading_at(inside(limit, readings), frame) is some(reading) {
-    readings.has((frame, reading))
-  }
-
-  if not readings.is_empty() {
-    inside_adds_nothing(limit, readings[..readings.size - 1], frame)
-  }
-}
-
-pub proof fn inside_changes_nothing(limit: Limit, readings: [(Size, Reading)]) {
-  claim every frame: Int {
-    reading_at(inside(limit, readings), frame)
-      == if has_frame(limit, none, frame) { reading_at(readings, frame) } else { none }
-  }
-
-  if not readings.is_empty() { inside_changes_nothing(limit, readings[..readings.size - 1]) }
 }
 
 // From here on, `seen` is the readings of a limit's channel that are inside its window.
@@ -158,43 +133,4 @@ pub spec fn is_beyond(limit: Limit, seen: [(Size, Reading)], frame: Int) -> Bool
   reading = reading_at(seen, frame) else return false
   (reading is :measured(least) | :clipped_high(some(least)) and least.microvolts > limit.high)
     or (reading is :measured(most) | :clipped_low(some(most)) and most.microvolts < limit.low)
-}
-
-// The harm that a false pass would do: some frame was out of limits, or went unseen for too long.
-pub proof fn a_pass_is_earned(limit: Limit, seen: [(Size, Reading)], length: Size?, frame: Size) {
-  require is_in_order(seen),
-    is_right(none, limit, seen, length),
-    not is_blind(seen, limit.first - 1)
-  require has_frame(limit, length, frame)
-  decreases frame
-  claim has_measurement(seen)
-  claim is_blind(seen, frame)
-    or (reading_at(seen, frame) is some(:measured(value))
-      and limit.low <= value.microvolts <= limit.high)
-  claim not is_blind_for(seen, frame, limit.blind + 1)
-  claim every last: Size {
-    if frame <= last and is_blind_for(seen, frame, last - frame) {
-      not is_unanswered_clip(seen, last)
-    }
-  }
-
-  if frame > limit.first { a_pass_is_earned(limit, seen, length, frame - 1) }
-}
-
-// Whether the readings alone show a switch: a settled clip is followed by a sample that's settling,
-// or that's marked as a switch.
-pub spec fn shows_switch(clip: Reading?, next: Reading?) -> Bool {
-  clip is some(:clipped_low(some(_)) | :clipped_high(some(_)))
-    and (next is some(:unsettled | :clipped_low(none) | :clipped_high(none))
-      or (next is some(:measured(value)) and value.is_switch))
-}
-
-// The first frame after `clip` that isn't a settled clip.
-pub spec fn frame_after_clips(seen: [(Size, Reading)], clip: Int) -> Int {
-  require is_in_order(seen)
-  decreases frame_after(seen) - clip
-  claim clip <= result and not is_settled_clip(seen, result)
-  claim every frame in clip..result { is_settled_clip(seen, frame) }
-
-  if is_settled_clip(seen, clip) { frame_after_clips(seen, clip + 1) } else { clip }
 }

@@ -16,7 +16,7 @@ proof fn has_samples_of_frames(
   }
 }
 
-proof fn has_samples_of_blocks(recording: [Located], index: Size, frame: Size, sample: Sample) {
+pub proof fn has_samples_of_blocks(recording: [Located], index: Size, frame: Size, sample: Sample) {
   require every found in recording {
     found.block.has_whole_frames() and index < found.block.setup.channels
   }
@@ -101,5 +101,87 @@ proof fn block_keeps_order(before: [Entry], block: Block, index: Size, frames: S
 
   if frames > 0 {
     block_keeps_order(before, block, index, frames - 1, settling)
+  }
+}
+
+// What `of` gives, but only as far as the first `frames` frames of the last block.
+pub spec fn partway(recording: [Located], index: Int, frames: Int) -> [Entry] {
+  last = recording.last() else return []
+  earlier = recording[..recording.size - 1]
+  of(earlier, index) + damage_before(earlier, last) + in_block(last.block, index, frames)
+}
+
+pub proof fn grows_by_one_sample(recording: [Located], index: Size, offset: Size) {
+  claim if recording.last()?.block is some(block)
+      and offset < min(block.frames(), 64)
+      and block.samples.get(offset * block.setup.channels + index) is some(sample) {
+    partway(recording, index, offset + 1)
+      == partway(recording, index, offset) + [:sample(block.number * 64 + offset, sample)]
+  }
+}
+
+pub proof fn measured_readings_are_true(entries: [Entry], settling: u8, frame: Size, value: Value) {
+  claim readings(entries, settling).has((frame, :measured(value)))
+    == has_measurement(entries, settling, frame, value)
+
+  if not entries.is_empty() {
+    earlier = entries[..entries.size - 1]
+    measured_readings_are_true(earlier, settling, frame, value)
+    latest_reading_is_true(entries, settling, value)
+  }
+}
+
+pub proof fn values_are_clear_of_switches(
+  entries: [Entry],
+  settling: u8,
+  frame: Size,
+  reading: Reading,
+) {
+  require reading is :measured(_) | :clipped_low(some(_)) | :clipped_high(some(_))
+  claim if readings(entries, settling).has((frame, reading)) {
+    is_clear_of_switches(entries, frame, settling)
+  }
+
+  if not entries.is_empty() {
+    values_are_clear_of_switches(entries[..entries.size - 1], settling, frame, reading)
+    switches_restart_the_count(entries)
+  }
+}
+
+pub spec fn is_in_order_before(entries: [Entry], settling: u8, frame: Int) -> Bool {
+  window.is_in_order(readings(entries, settling))
+    and window.frame_after(readings(entries, settling)) <= frame
+}
+
+pub proof fn readings_are_in_order(sound: [Located], index: Size, settling: u8) {
+  spec recording = contents.without_strays(sound)
+
+  require contents.is_regular(recording)
+
+  claim is_in_order_before(of(recording, index), settling, contents.frame_after(recording))
+
+  if sound.last() is some(last) {
+    earlier = contents.without_strays(sound[..sound.size - 1])
+    readings_are_in_order(sound[..sound.size - 1], index, settling)
+    if contents.continues(earlier, last.block) {
+      before = of(earlier, index) + damage_before(earlier, last)
+      block_keeps_order(before, last.block, index, last.block.frames(), settling)
+    }
+  }
+}
+
+pub proof fn shown_switches_are_real(entries: [Entry], settling: u8, frame: Int) {
+  spec all = readings(entries, settling)
+
+  require window.is_in_order(all)
+
+  claim if window.shows_switch(window.reading_at(all, frame - 1), window.reading_at(all, frame)) {
+    has_switch(entries, frame)
+  }
+
+  if not entries.is_empty() {
+    earlier = entries[..entries.size - 1]
+    shown_switches_are_real(earlier, settling, frame)
+    switches_start_the_count(entries)
   }
 }
