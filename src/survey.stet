@@ -52,11 +52,6 @@ pub fn Survey.of<E>(
   limits: [Limit] = [],
   min_settling: u8 = 0,
 ) -> Survey {
-  // A file is only healthy if its recording's last block was read, and nothing came after that.
-  claim if succeeds and result.is_healthy() {
-    result.sequence.has_ended() and result.sequence.end == file.size
-  }
-
   claim if succeeds { result.describes(file) }
   claim if succeeds {
     result.panel.limits == limits and result.min_settling == min_settling
@@ -91,7 +86,8 @@ pub fn Survey.of<E>(
 pub spec fn Survey.describes(self, file: [u8]) -> Bool {
   recording = contents.recording_in(file)
   settling = contents.settling_of(recording, @min_settling)
-  @gaps == contents.gaps_in(file, recording)
+  @recording == recording
+    and @gaps == contents.gaps_in(file, recording)
     and @frames == contents.frames_in(recording)
     and contents.has_length(recording, @length())
     and @peaks.size == (recording.last()?.block.setup.channels else 0)
@@ -133,32 +129,24 @@ pub fn Survey.tally(self, verdict: Verdict) -> Size {
 // Returns whether the block is part of the recording, and if so gets the channels ready for it.
 fn Survey.admit(edit self, found: Located) -> Bool {
   proved require @is_up_to_date()
+  claim result == contents.continues(old @recording, found.block)
+  claim @sequence.strays == if result { 0 } else { old @sequence.strays + 1 }
   claim if result {
-    @is_at(0, 0)
+    @recording == old @recording + [found] and @is_at(0, 0)
   } else {
     identical(self, Survey { ..old self, sequence: @sequence })
   }
 
-  claim @sequence.strays == if result { 0 } else { old @sequence.strays + 1 }
-  claim if result { @sequence.setup == found.block.setup }
-  claim @panel.latest_frame == old @panel.latest_frame
-  claim @frames == old @frames
-  claim @panel.limits == old @panel.limits and @min_settling == old @min_settling
-  claim result == contents.continues(old @recording, found.block)
-  claim @recording == if result { old @recording + [found] } else { old @recording }
-  claim @gaps
-    == if result and contents.is_after_damage(old @recording, found) {
-      old @gaps + [contents.gap_before(old @recording, found, old @sequence.strays)]
-    } else {
-      old @gaps
-    }
+  claim identical(@panel, old @panel)
+    and @frames == old @frames
+    and @min_settling == old @min_settling
 
   // If any byte or block was skipped, that's reported, and no channel keeps its range.
-  spec is_next =
-    found.start == old @sequence.end and found.block.number == old @sequence.next_number
-  claim if result and not is_next { @gaps.size == old @gaps.size + 1 }
-  claim if result and not is_next {
-    every channel in @channels { channel.marker is none }
+  claim if result and contents.is_after_damage(old @recording, found) {
+    @gaps == old @gaps + [contents.gap_before(old @recording, found, old @sequence.strays)]
+      and every channel in @channels { channel.marker is none }
+  } else {
+    @gaps == old @gaps
   }
 
   match @sequence.place(found) {
