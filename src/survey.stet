@@ -12,6 +12,8 @@ import ./timeline { Entry }
 import ./unpack
 import ./window
 
+part proofs/survey
+
 // One sample, and what was made of it. Channels count from 1.
 pub data Row { frame: Size, channel: Int, count: Count, reading: Reading }
 
@@ -82,7 +84,7 @@ pub fn Survey.of<E>(
   survey
 }
 
-// Whether this is the right survey of `file`.
+// Whether this is the right survey of `file`. promises.stet says what follows from that.
 pub spec fn Survey.describes(self, file: [u8]) -> Bool {
   recording = contents.recording_in(file)
   settling = contents.settling_of(recording, @min_settling)
@@ -95,26 +97,6 @@ pub spec fn Survey.describes(self, file: [u8]) -> Bool {
       peaks.added == timeline.readings(timeline.of(recording, index), settling)
     })
     and @is_healthy() == contents.is_whole(contents.sound_blocks(file, 0), file.size)
-}
-
-// Whether a channel and its peaks have been given these entries, and nothing else.
-spec fn Survey.has_followed(self, index: Int, entries: [Entry]) -> Bool {
-  @channels.get(index) is some(channel)
-    and @peaks.get(index) is some(peaks)
-    and channel.history == timeline.events(entries)
-    and peaks.added == timeline.readings(entries, channel.settling)
-}
-
-spec fn Survey.is_up_to_date(self) -> Bool {
-  every index in 0..@channels.size { @has_followed(index, timeline.of(@recording, index)) }
-}
-
-// Whether the next sample to read is channel `next`'s, `offset` frames into the latest block.
-spec fn Survey.is_at(self, offset: Int, next: Int) -> Bool {
-  every index in 0..@channels.size {
-    frames = if index < next { offset + 1 } else { offset }
-    @has_followed(index, timeline.partway(@recording, index, frames))
-  }
 }
 
 pub fn Survey.is_healthy(self) -> Bool { @gaps.is_empty() }
@@ -179,18 +161,18 @@ fn Survey.read_block<E>(edit self, block: Block, visit: fn(Row) fails E) {
 
   var frame = block.first_frame()
   for samples in block.samples.chunks(block.setup.channels) {
-    spec done = frame - block.first_frame()
-    spec left = block.samples[done * block.setup.channels..]
+    spec frames_done = frame - block.first_frame()
+    spec left = block.samples[frames_done * block.setup.channels..]
 
-    invariant 0 <= done <= block.frames() and @is_at(done, 0)
-    invariant @frames == old @frames + done and @panel.latest_frame <= frame
+    invariant 0 <= frames_done <= block.frames() and @is_at(frames_done, 0)
+    invariant @frames == old @frames + frames_done and @panel.latest_frame <= frame
     invariant _rest.remaining() == left.chunks(block.setup.channels).remaining()
 
     for index, sample in samples {
-      invariant @is_at(done, index) and @panel.latest_frame <= frame
+      invariant @is_at(frames_done, index) and @panel.latest_frame <= frame
 
-      proof timeline.grows_by_one_sample(@recording, index, done)
-      reading = @read_sample(index, frame, sample, proof_only(done))
+      proof timeline.grows_by_one_sample(@recording, index, frames_done)
+      reading = @read_sample(index, frame, sample, proof_only(frames_done))
       visit(Row { frame, channel: index + 1, count: sample.count, reading })
     }
 
@@ -204,17 +186,17 @@ fn Survey.read_sample(
   index: Size,
   frame: Size,
   sample: Sample,
-  offset: ProofOnly<Int>,
+  frames_done: ProofOnly<Int>,
 ) -> Reading {
   require index < @channels.size
-  proved require @is_at(offset, index) and @panel.latest_frame <= frame
-  proved require timeline.partway(@recording, index, offset + 1)
-    == timeline.partway(@recording, index, offset) + [:sample(frame, sample)]
-  claim @is_at(offset, index + 1) and @panel.latest_frame <= frame
+  proved require @is_at(frames_done, index) and @panel.latest_frame <= frame
+  proved require timeline.partway(@recording, index, frames_done + 1)
+    == timeline.partway(@recording, index, frames_done) + [:sample(frame, sample)]
+  claim @is_at(frames_done, index + 1) and @panel.latest_frame <= frame
   claim @panel.limits == old @panel.limits and @min_settling == old @min_settling
   claim @recording == old @recording and @gaps == old @gaps and @frames == old @frames
 
-  spec entries = timeline.partway(@recording, index, offset)
+  spec entries = timeline.partway(@recording, index, frames_done)
   reading = @channels[index].read(sample)
   @peaks[index].add(frame, reading)
   if not @panel.judges.is_empty() { @panel.add(index + 1, frame, reading) }

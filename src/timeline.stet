@@ -14,9 +14,9 @@ spec fn in_block(block: Block, index: Int, frames: Int) -> [Entry] {
   decreases frames
 
   if frames <= 0 or frames > 64 { return [] }
-  offset = frames - 1
-  sample = block.samples.get(offset * block.setup.channels + index) else return []
-  in_block(block, index, offset) + [:sample(block.number * 64 + offset, sample)]
+  frame_in_block = frames - 1
+  sample = block.samples.get(frame_in_block * block.setup.channels + index) else return []
+  in_block(block, index, frame_in_block) + [:sample(block.number * 64 + frame_in_block, sample)]
 }
 
 // All of a channel's samples, and the damage between them.
@@ -49,9 +49,9 @@ pub spec fn readings(entries: [Entry], settling: u8) -> [(Size, Reading)] {
 
 // Whether `sample` is what the block holds for this channel and frame.
 pub spec fn stores(block: Block, index: Size, frame: Size, sample: Sample) -> Bool {
-  offset = frame - block.number * 64
-  0 <= offset < block.frames()
-    and block.samples.get(offset * block.setup.channels + index) == sample
+  frame_in_block = frame - block.number * 64
+  0 <= frame_in_block < block.frames()
+    and block.samples.get(frame_in_block * block.setup.channels + index) == sample
 }
 
 // Whether a frame's sample is a true measurement of `value`. This is worded from the harm that a

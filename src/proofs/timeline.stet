@@ -111,12 +111,12 @@ pub spec fn partway(recording: [Located], index: Int, frames: Int) -> [Entry] {
   of(earlier, index) + damage_before(earlier, last) + in_block(last.block, index, frames)
 }
 
-pub proof fn grows_by_one_sample(recording: [Located], index: Size, offset: Size) {
+pub proof fn grows_by_one_sample(recording: [Located], index: Size, frames_done: Size) {
   claim if recording.last()?.block is some(block)
-      and offset < min(block.frames(), 64)
-      and block.samples.get(offset * block.setup.channels + index) is some(sample) {
-    partway(recording, index, offset + 1)
-      == partway(recording, index, offset) + [:sample(block.number * 64 + offset, sample)]
+      and frames_done < min(block.frames(), 64)
+      and block.samples.get(frames_done * block.setup.channels + index) is some(sample) {
+    partway(recording, index, frames_done + 1)
+      == partway(recording, index, frames_done) + [:sample(block.number * 64 + frames_done, sample)]
   }
 }
 
