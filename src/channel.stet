@@ -1,8 +1,9 @@
 // Follows one channel's range and zero correction, and decides which of its samples to trust.
 import ./blocks { Marker, Range, Sample, full_scale }
 
-// `is_switch` says that this is the first sample on its range, which only has a value if the
-// settling time is 0.
+// `is_switch` says that this is the first sample on its range. A limit's judge needs that, since
+// only a switch excuses a settled clip. A switch usually shows as an unsettled reading, but if the
+// settling time is 0 it's measured at once, and would look like any other sample.
 pub data Value { microvolts: Int, range: Range, is_switch: Bool }
 
 // A clipped sample's bound is how far the signal is known to have gone. It has none if it came

@@ -60,13 +60,13 @@ pub fn Judge.new(limit: Limit) -> Judge {
 // Readings have to be added in the order of their frames.
 pub fn Judge.add(edit self, frame: Size, reading: Reading) {
   claim @limit == old @limit
-  claim if @limit.overlaps(frame, frame) {
+  claim if @limit.applies_to(frame) {
     @peaks.added == old @peaks.added + [(frame, reading)]
   } else {
     identical(self, old self)
   }
 
-  if not @limit.overlaps(frame, frame) { return }
+  if not @limit.applies_to(frame) { return }
 
   if @awaits_switch {
     if frame > @next_frame or ends_spell_without_switch(reading) {

@@ -17,9 +17,9 @@ pub data Limit {
   blind: Size,
 } where last is not :frame(frame) or first <= frame
 
-// Whether any of a recording's frames in `first..=last` is inside the window.
-pub fn Limit.overlaps(self, first: Int, last: Int) -> Bool {
-  @first <= last and (@last is not :frame(frame) or first <= frame)
+// Whether one of a recording's frames is inside the window.
+pub fn Limit.applies_to(self, frame: Int) -> Bool {
+  @first <= frame and (@last is not :frame(last) or frame <= last)
 }
 
 pub table Problem  | message: Str {
