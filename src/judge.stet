@@ -68,40 +68,24 @@ pub fn Judge.add(edit self, frame: Size, reading: Reading) {
 
   if not @limit.applies_to(frame) { return }
 
-  if @awaits_switch {
-    if frame > @next_frame or ends_spell_without_switch(reading) {
-      @doubt = @doubt else Finding { reason: :blind, frame: @spell_start }
-    }
-
-    @awaits_switch = false
-  }
-
-  @peaks.add(frame, reading)
+  // The earliest doubt and the earliest breach are kept. The doubt has to be found before anything
+  // changes, since it goes by the spell that led up to this reading.
+  if @doubt is none and @doubt_from(frame, reading) is some(doubt) { @doubt = doubt }
   if @breach is none and breach_of(@limit, reading) is some(reason) {
     @breach = Finding { reason, frame }
   }
 
-  if frame > @next_frame {
-    @doubt = @doubt else Finding { reason: :missing, frame: @next_frame }
-    @spell_start = frame
+  if reading is :measured(_) | :no_range {
+    @spell_start = frame + 1
+    @awaits_switch = false
+  } else {
+    if frame > @next_frame { @spell_start = frame }  // Missing frames end a spell.
+    @awaits_switch = reading is :clipped_low(some(_)) | :clipped_high(some(_))
+    @longest_spell = max(@longest_spell, frame + 1 - @spell_start)
   }
 
   @next_frame = frame + 1
-  match reading {
-    :measured(_) => @spell_start = @next_frame
-    :no_range => {
-      @doubt = @doubt else Finding { reason: :no_range, frame }
-      @spell_start = @next_frame
-    }
-    :clipped_low(_) | :clipped_high(_) | :unsettled => {
-      @awaits_switch = reading is :clipped_low(some(_)) | :clipped_high(some(_))
-      spell = @next_frame - @spell_start
-      @longest_spell = max(@longest_spell, spell)
-      if spell > @limit.blind {
-        @doubt = @doubt else Finding { reason: :blind, frame: @spell_start }
-      }
-    }
-  }
+  @peaks.add(frame, reading)
 
   proof if window.is_in_order(@peaks.added) {
     longest_spell_grows(old @peaks.added, (frame, reading), @spell_start, old @longest_spell)
@@ -124,12 +108,33 @@ pub fn Judge.add(edit self, frame: Size, reading: Reading) {
   }
 }
 
-fn ends_spell_without_switch(reading: Reading) -> Bool {
-  match reading {
-    :measured(value) => not value.is_switch
-    :no_range => true
-    :clipped_low(_) | :clipped_high(_) | :unsettled => false
+// The earliest reason to be unknown that the next reading shows. A spell starts before whatever
+// ends it, so its own doubt comes first.
+fn Judge.doubt_from(self, frame: Size, reading: Reading) -> Finding? {
+  if frame > @next_frame { return @doubt_if_next_is_missing() }
+
+  // For speed, these are plain tests and not a match, with the commonest reading first.
+  if reading is :measured(value) { return @doubt_if_spell_ends(value.is_switch) }
+  if reading is :no_range {
+    return @doubt_if_spell_ends() else Finding { reason: :no_range, frame }
   }
+
+  is_too_long = frame + 1 - @spell_start > @limit.blind
+  if is_too_long { Finding { reason: :blind, frame: @spell_start } } else { none }
+}
+
+// The rule about switches: a spell may only end on a settled clip if a switch comes next. A switch
+// that's unsettled or clipped doesn't end the spell, but leaves it with no settled clip at its end.
+fn Judge.doubt_if_spell_ends(self, is_switch_next: Bool = false) -> Finding? {
+  if @awaits_switch and not is_switch_next {
+    Finding { reason: :blind, frame: @spell_start }
+  } else {
+    none
+  }
+}
+
+fn Judge.doubt_if_next_is_missing(self) -> Finding {
+  @doubt_if_spell_ends() else Finding { reason: :missing, frame: @next_frame }
 }
 
 fn breach_of(limit: Limit, reading: Reading) -> Reason? {
@@ -157,14 +162,14 @@ pub fn Judge.finding(self, length: Size?) -> Finding? {
     :end => length is some(frames) and max(frames - 1, @limit.first) < @next_frame
   }
 
-  var doubt = @doubt
-  if @awaits_switch {
-    doubt = doubt else Finding { reason: :blind, frame: @spell_start }
+  // A switch outside the window excuses nothing, so the last spell ends without one.
+  last_doubt: Finding? = if is_covered {
+    @doubt_if_spell_ends()
+  } else {
+    @doubt_if_next_is_missing()
   }
 
-  if not is_covered {
-    doubt = doubt else Finding { reason: :missing, frame: @next_frame }
-  }
+  doubt = @doubt else last_doubt
 
   // With nothing measured, the first frame is missing, has no range, or else starts a spell.
   if @peaks.minimum is none and doubt?.frame != @limit.first {
