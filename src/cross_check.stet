@@ -1,8 +1,8 @@
-// Checks the new unpacker against the old C code, on the file at hand.
+// Compares the new unpacker with the old C code, on the file at hand. The old unpacker has to find
+// the same blocks, and the old packer has to restore their bytes.
 import ./blocks { Located }
 import ./contents
 import ./old_codec { OldCodec, Unpacker }
-import ./survey { Survey }
 import ./unpack
 
 // Either case means a bug in the new code or the old, since both skip damage in the same way.
@@ -16,9 +16,6 @@ Disagreement is Shown {
     }
   }
 }
-
-// `repacked` has the file's sound blocks, as the old packer writes them.
-pub data Checked { survey: Survey, repacked: List<u8> }
 
 // Whether the old unpacker's answers so far are the blocks in `sound`, and then none.
 spec fn unpacker_agrees(sound: [Located]) -> Bool {
@@ -35,16 +32,13 @@ spec fn packer_agrees(file: [u8], sound: [Located]) -> Bool {
   }
 }
 
-pub fn check(file: [u8], min_settling: u8 = 0) -> Checked {
+// Returns the file's sound blocks, as the old packer writes them, or fails if the old code
+// disagrees.
+pub fn compare_with_old_code(file: [u8]) -> List<u8> {
   spec sound = contents.sound_blocks(file, 0)
-  claim if succeeds {
-    result.survey.describes(file) and result.survey.min_settling == min_settling
-  }
-
-  claim if succeeds { result.survey.panel.limits.is_empty() }
 
   // Repacking a healthy file restores its bytes.
-  claim if succeeds and result.survey.is_healthy() { result.repacked == file }
+  claim if succeeds and contents.is_whole(sound, file.size) { result == file }
 
   // No block is left out of the comparison.
   claim before OldCodec.open(opened) { opened == file }
@@ -77,7 +71,7 @@ pub fn check(file: [u8], min_settling: u8 = 0) -> Checked {
     spec seen = seen + [found]
   }
 
-  Checked { survey: Survey.of(file, _ => {}, min_settling: min_settling), repacked }
+  repacked
 }
 
 fn repack(file: [u8], found: Located) -> List<u8> {

@@ -1,11 +1,11 @@
 import glue
 import ./blocks { Block, Sample, Setup }
 import ./recordings { blocks_of, marked, packed, plain, repeated }
+import ./survey { Survey }
 
 test "repacking a healthy file restores its bytes" (setup: Setup, samples: List<Sample>, size: u8) {
   file = packed(blocks_of(setup, repeated(samples, Int(size) * 5)))
-  checked = check(file)
-  expect checked.survey.is_healthy() and checked.repacked == file
+  expect Survey.of(file, _ => {}).is_healthy() and compare_with_old_code(file) == file
 }
 
 const block = Block {
@@ -15,8 +15,8 @@ const block = Block {
 }
 
 test "damage isn't a disagreement" {
-  checked = check(concat(["abc", packed([block]), "def"]))
-  expect checked.survey.gaps.size == 2 and checked.repacked == packed([block])
+  file = concat(["abc", packed([block]), "def"])
+  expect Survey.of(file, _ => {}).gaps.size == 2 and compare_with_old_code(file) == packed([block])
 }
 
 test "a count, a marker or a block that the old unpacker sees differently is caught" {
@@ -31,22 +31,22 @@ test "a count, a marker or a block that the old unpacker sees differently is cau
   })
 
   OldCodec.next_block.answer_next(answer)
-  expect check(file) fails :unpacking(0)
+  expect compare_with_old_code(file) fails :unpacking(0)
 }
 
 test "a block that only the old unpacker finds is caught" {
   OldCodec.next_block.answer_next(Located { start: 0, end: 3, block })
-  expect check("abc") fails :unpacking(0)
+  expect compare_with_old_code("abc") fails :unpacking(0)
 }
 
 test "a block that repacks differently is caught" {
   file = concat(["abc", packed([block])])
   OldCodec.pack.answer_next(packed([Block { ..block, number: 1 }]))
-  expect check(file) fails :repacking(3)
+  expect compare_with_old_code(file) fails :repacking(3)
 }
 
 test "a block that the old packer refuses is caught" {
   file = concat(["abc", packed([block])])
   OldCodec.pack.answer_next(glue.LibraryError { message: "no" })
-  expect check(file) fails :repacking(3)
+  expect compare_with_old_code(file) fails :repacking(3)
 }

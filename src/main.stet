@@ -6,7 +6,7 @@ must only panic explicitly
 import cli
 import io
 import system
-import ./cross_check
+import ./cross_check { compare_with_old_code }
 import ./limits { Limit }
 import ./report
 import ./sequence { Gap }
@@ -43,7 +43,11 @@ type Failure { exit_code: u8, message: Text }
 // No command prints until the old code has agreed and all of the damage has been reported, since
 // whoever reads the output may stop at any point.
 claim before io.with_stdout(_) {
-  any cross_check.check returned checked { report_damage(checked.survey.gaps) returned _ }
+  any compare_with_old_code(file) returned _ {
+    any Survey.of returned survey {
+      survey.describes(file) and report_damage(survey.gaps) returned _
+    }
+  }
 }
 
 claim never uses Stdout except [io.with_stdout, cli.read, cli.report]
@@ -64,35 +68,37 @@ fn read_limits(source: cli.File) -> List<Limit> {
   }
 }
 
-fn check_and_report(file: [u8], min_settling: u8 = 0) -> cross_check.Checked {
-  checked = cross_check.check(file, min_settling)
-  report_damage(checked.survey.gaps)
-  checked
+fn survey_and_report(file: [u8], to_judge: [Limit] = [], min_settling: u8 = 0) -> Survey {
+  survey = Survey.of(file, _ => {}, to_judge, min_settling)
+  report_damage(survey.gaps)
+  survey
 }
 
 fn print_peaks(file: [u8], min_settling: u8) -> Survey {
   // Nothing is printed unless the old code has agreed about this file.
-  claim before io.with_stdout(_) { cross_check.check(file, _) returned _ }
+  claim before io.with_stdout(_) { compare_with_old_code(file) returned _ }
   claim if succeeds {
     result.describes(file) and result.min_settling == min_settling
   }
 
   claim if succeeds { io.printed() == report.peak_table(result).bytes }
 
-  survey = check_and_report(file, min_settling).survey
+  _ = compare_with_old_code(file)
+  survey = survey_and_report(file, min_settling: min_settling)
   io.with_stdout(add => add(report.peak_table(survey)))
   survey
 }
 
-// This reads the file a second time, so that the rows needn't be kept until the check has passed.
+// This surveys the file twice, so that the rows needn't be kept until its damage has been reported.
 fn print_samples(file: [u8], min_settling: u8) -> Survey {
   claim before Survey.of(_, _, _, given) { given == min_settling }
-  claim before io.with_stdout(_) { cross_check.check(file, _) returned _ }
+  claim before io.with_stdout(_) { compare_with_old_code(file) returned _ }
   claim if succeeds {
     result.describes(file) and result.min_settling == min_settling
   }
 
-  survey = check_and_report(file, min_settling).survey
+  _ = compare_with_old_code(file)
+  survey = survey_and_report(file, min_settling: min_settling)
   io.with_stdout(add => {
     add(report.sample_headings)
     _ = Survey.of(file, row => add(report.sample_line(row)), min_settling: min_settling)
@@ -103,24 +109,25 @@ fn print_samples(file: [u8], min_settling: u8) -> Survey {
 
 // A damaged file isn't written. Without its bad bytes, it might pass for a healthy one.
 fn print_repacked(file: [u8]) -> Survey {
-  claim before io.with_stdout(_) { cross_check.check(file, _) returned _ }
+  claim before io.with_stdout(_) { compare_with_old_code(file) returned _ }
   claim if succeeds { result.describes(file) and result.min_settling == 0 }
   claim if succeeds {
     io.printed() == if result.is_healthy() { file } else { [] }
   }
 
-  checked = check_and_report(file)
-  if checked.survey.is_healthy() {
-    io.with_stdout(add => add(checked.repacked))
+  repacked = compare_with_old_code(file)
+  survey = survey_and_report(file)
+  if survey.is_healthy() {
+    io.with_stdout(add => add(repacked))
   } else {
     complain("a damaged file can't be repacked")
   }
 
-  checked.survey
+  survey
 }
 
 fn print_verdicts(file: [u8], to_judge: [Limit], min_settling: u8) -> Survey {
-  claim before io.with_stdout(_) { cross_check.check(file, _) returned _ }
+  claim before io.with_stdout(_) { compare_with_old_code(file) returned _ }
   claim if succeeds {
     result.describes(file) and result.min_settling == min_settling
   }
@@ -128,8 +135,8 @@ fn print_verdicts(file: [u8], to_judge: [Limit], min_settling: u8) -> Survey {
   claim if succeeds { result.panel.limits == to_judge }
   claim if succeeds { io.printed() == report.verdict_table(result).bytes }
 
-  _ = check_and_report(file)
-  survey = Survey.of(file, _ => {}, to_judge, min_settling)
+  _ = compare_with_old_code(file)
+  survey = survey_and_report(file, to_judge, min_settling)
   io.with_stdout(add => add(report.verdict_table(survey)))
   survey
 }
