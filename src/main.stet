@@ -32,7 +32,7 @@ Command is cli.Cli
 Options is cli.Cli { settling as "--settling N" }
 
 const exit_damaged: u8 = 1
-const exit_unreadable: u8 = 2
+const exit_bad_input: u8 = 2  // A file can't be read, or the limits are refused.
 const exit_output_lost: u8 = 3
 const exit_disagreement: u8 = 4
 const exit_failed: u8 = 5
@@ -58,13 +58,13 @@ fn read_file(source: cli.FileOrDash) -> List<u8> {
   }
 
   io.reader_or_stdin(source.path()).read_all() catch e {
-    fail Failure { exit_code: exit_unreadable, message: "{e}" }
+    fail Failure { exit_code: exit_bad_input, message: "{e}" }
   }
 }
 
 fn read_limits(source: cli.File) -> List<Limit> {
   limits.parse(io.reader(source.path()).read_all()) catch e {
-    fail Failure { exit_code: exit_unreadable, message: "{e}" }
+    fail Failure { exit_code: exit_bad_input, message: "{e}" }
   }
 }
 

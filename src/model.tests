@@ -9,10 +9,12 @@ import ./sequence { Gap, Loss }
 import ./survey { Row }
 import ./verdict_model { Outcome }
 
-// What became of a block on its way into the file.
+// What became of a block on its way into the file. `kept_for_odds` means the same as `kept`. It's a
+// second case so that generated tests draw intact blocks more often, and so get longer healthy
+// runs.
 pub type Fate =
   | kept
-  | also_kept
+  | kept_for_odds
   | dropped
   | corrupted
   | cut
@@ -36,7 +38,7 @@ const noise: List<u8> = [0xa5, 0x5a]
 fn damaged(block: Block, fate: Fate) -> List<u8> {
   bytes = packed([block])
   match fate {
-    :kept | :also_kept => bytes
+    :kept | :kept_for_odds => bytes
     :dropped => []
     :corrupted => concat([bytes[..9], [~bytes[9]], bytes[10..]])
     :cut => copy bytes[..9]
@@ -158,7 +160,7 @@ pub fn Case.of(original: [Block], chosen_fates: [Fate], min_settling: u8 = 0) ->
     channels: if fates.all(is_lost) { 0 } else { original[0].setup.channels },
     rows: model_rows(original, fates, min_settling),
     gaps: model_gaps(original, fates),
-    is_healthy: fates.all(fate => fate is :kept | :also_kept),
+    is_healthy: fates.all(fate => fate is :kept | :kept_for_odds),
     length: if is_lost(fates[fates.size - 1]) {
       none
     } else {
@@ -257,7 +259,7 @@ pub const every_fate: List<Fate> = [
   :kept,
   :dropped,
   :repeated,
-  :also_kept,
+  :kept,
   :corrupted,
   :from_other_run,
   :after_noise,

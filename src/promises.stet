@@ -40,7 +40,7 @@ pub proof fn peaks_are_the_true_extremes(survey: Survey, file: [u8], index: Size
   spec recording = contents.recording_in(file)
   spec settling = contents.settling_of(recording, survey.min_settling)
   spec is_true =
-    timeline.has_measurement(timeline.of(recording, index), settling, peak.frame, peak.value)
+    timeline.is_true_measurement(timeline.of(recording, index), settling, peak.frame, peak.value)
   spec peaks = survey.peaks[index]
   claim if peaks.minimum == peak or peaks.maximum == peak { is_true }
   claim if is_true {
@@ -119,7 +119,7 @@ pub proof fn a_pass_is_earned(limit: Limit, seen: [(Size, Reading)], length: Siz
     not window.is_blind(seen, limit.first - 1)
   require window.has_frame(limit, length, frame)
   decreases frame
-  claim window.has_measurement(seen)
+  claim window.has_any_measurement(seen)
   claim window.is_blind(seen, frame)
     or (window.reading_at(seen, frame) is some(:measured(value))
       and limit.low <= value.microvolts <= limit.high)

@@ -8,15 +8,16 @@ import ./survey { Row, Survey }
 
 type Volts = Decimal(6)
 
-const headings: List<Text> = [
+const peak_headings: List<Text> = [
   "channel", "min V", "range", "frame", "max V", "range", "frame",
   "measured", "clipped low", "clipped high", "unsettled", "no range",
 ]
 
 pub fn peak_table(survey: Survey) -> Text {
-  var rows: List<List<Text>> = [headings]
+  var rows: List<List<Text>> = [peak_headings]
   for index, peaks in survey.peaks { rows.push(channel_cells(index + 1, peaks)) }
-  unicode.format_table(rows, List.filled(headings.size, Align.right)) + "\n{file_summary(survey)}\n"
+  unicode.format_table(rows, List.filled(peak_headings.size, Align.right))
+    + "\n{file_summary(survey)}\n"
 }
 
 fn channel_cells(channel: Int, peaks: Peaks) -> List<Text> {

@@ -60,7 +60,7 @@ pub fn Survey.of<E>(
   }
 
   proof contents.only_whole_files_have_no_gaps(file)
-  proof contents.no_block_is_empty(file)
+  proof contents.empty_stretches_hold_no_blocks(file)
   var survey = Survey { min_settling, panel: Panel.new(limits) }, offset: Size = 0
   spec var seen: [Located] = []
   while unpack.next_block(file, offset) is some(found) {

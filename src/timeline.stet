@@ -56,7 +56,7 @@ pub spec fn stores(block: Block, index: Size, frame: Size, sample: Sample) -> Bo
 
 // Whether a frame's sample is a true measurement of `value`. This is worded from the harm that a
 // false one would do, and uses none of channel.stet's definitions.
-pub spec fn has_measurement(entries: [Entry], settling: u8, frame: Size, value: Value) -> Bool {
+pub spec fn is_true_measurement(entries: [Entry], settling: u8, frame: Size, value: Value) -> Bool {
   any at in 0..entries.size {
     entries[at] is :sample(its_frame, _)
       and its_frame == frame

@@ -25,7 +25,7 @@ pub spec fn is_in_order(readings: [(Size, Reading)]) -> Bool {
 }
 
 pub spec fn reading_at(readings: [(Size, Reading)], frame: Int) -> Reading? {
-  claim if result is some(:measured(_)) { has_measurement(readings) }
+  claim if result is some(:measured(_)) { has_any_measurement(readings) }
   claim if result is not none and is_in_order(readings) { 0 <= frame < frame_after(readings) }
 
   last = readings.last() else return none
@@ -41,7 +41,7 @@ pub spec fn inside(limit: Limit, readings: [(Size, Reading)]) -> [(Size, Reading
 
 // From here on, `seen` is the readings of a limit's channel that are inside its window.
 
-pub spec fn has_measurement(seen: [(Size, Reading)]) -> Bool {
+pub spec fn has_any_measurement(seen: [(Size, Reading)]) -> Bool {
   any entry in seen { entry.1 is :measured(_) }
 }
 
@@ -110,7 +110,7 @@ pub spec fn is_right(
   seen: [(Size, Reading)],
   length: Size?,
 ) -> Bool {
-  allowed = if has_measurement(seen) { limit.blind } else { 0 }
+  allowed = if has_any_measurement(seen) { limit.blind } else { 0 }
   (if finding is some(found) {
     has_frame(limit, length, found.frame) and gives(limit, seen, allowed, found.frame, found.reason)
   })

@@ -63,7 +63,7 @@ pub proof fn blocks_are_counted_once(file: [u8], seen: [Located], offset: Size, 
   if next is some(found) { sound_blocks_are_in_order(file, found.end) }
 }
 
-pub proof fn no_block_is_empty(file: [u8]) {
+pub proof fn empty_stretches_hold_no_blocks(file: [u8]) {
   claim every offset: Size { blocks_within(file, offset, offset) == 0 }
 
   sound_blocks_are_in_order(file, 0)

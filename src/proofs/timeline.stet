@@ -122,7 +122,7 @@ pub proof fn grows_by_one_sample(recording: [Located], index: Size, frames_done:
 
 pub proof fn measured_readings_are_true(entries: [Entry], settling: u8, frame: Size, value: Value) {
   claim readings(entries, settling).has((frame, :measured(value)))
-    == has_measurement(entries, settling, frame, value)
+    == is_true_measurement(entries, settling, frame, value)
 
   if not entries.is_empty() {
     earlier = entries[..entries.size - 1]
