@@ -1,26 +1,11 @@
 #!/bin/sh
 # Tests what the old command makes of damage, beside the built program, $PROGRAM.
-set -eu
-cc -O2 -o arltool "$(dirname "$0")/.."/legacy/*.c
-
-fail() {
-  echo "$subject: $1"
-  exit 1
-}
-
-# Runs a command, saves what it prints in the files out and err, and checks its exit code.
-expect_exit() {
-  expected_code=$1
-  shift
-  code=0
-  "$@" > out 2> err || code=$?
-  [ "$code" = "$expected_code" ] || fail "$* exited with $code, not $expected_code: $(cat err)"
-}
+. "$(dirname "$0")/helpers.sh"
 
 # Packs the file listing, and expects a refusal with this message that leaves no healthy file.
 expect_refused() {
   expect_exit 1 ./arltool pack < listing
-  grep -qxF "arltool: $1" err || fail "pack said: $(cat err)"
+  expect_line err "arltool: $1"
   mv out packed.arl
   expect_exit 1 "$PROGRAM" peaks packed.arl
 }
@@ -39,7 +24,7 @@ expect_healthy() {
 expect_damaged() {
   expect_exit 1 "$PROGRAM" peaks "$1"
   expect_exit 1 ./arltool unpack < "$1"
-  grep -qxF 'arltool: the file is damaged' err || fail "unpack said: $(cat err)"
+  expect_line err 'arltool: the file is damaged'
   mv out listing
   diff "$2" listing || fail "the listing is wrong"
   expect_refused 'the listing is of a damaged file'
@@ -221,7 +206,7 @@ subject='a damage line with no end'
 expect_refused 'the listing is of a damaged file'
 
 # README.md's listing ends with 503 and an LF. Cut to 50, that would be a rail at 0.49 V.
-bench=$(dirname "$0")/../examples/bench.txt
+bench=$project/examples/bench.txt
 for lost in 2 1; do
   subject="README.md's listing without its last $lost bytes"
   head -c $(($(wc -c < "$bench") - lost)) "$bench" > listing

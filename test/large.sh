@@ -1,7 +1,6 @@
 #!/bin/sh
 # Runs four million samples, on all 16 channels, through each command of the built program.
-set -eu
-cc -O2 -o arltool "$(dirname "$0")/.."/legacy/*.c
+. "$(dirname "$0")/helpers.sh"
 
 # Every 1,000 frames, each channel switches between 2V and 20V, overshoots for three samples, and
 # later clips. The rest sweep from -500 to 499, so the true peaks are -5 V and 4.99 V.
@@ -28,10 +27,9 @@ awk 'BEGIN {
     for (channel = 1; channel <= 16; channel++)
       print "step", channel, -5, 4.99, frame, frame + 49, 3 - channel % 2
 }' > limits
-code=0
-"$PROGRAM" check large.arl limits > verdicts || code=$?
-test "$code" = 5
-grep -qx '74000 passed, 2000 failed, 4000 unknown.' verdicts
+expect_exit 5 "$PROGRAM" check large.arl limits
+mv out verdicts
+expect_line verdicts '74000 passed, 2000 failed, 4000 unknown.'
 test "$(grep -c 'fail  clipped low .*[13579]700$' verdicts)" = 2000
 test "$(grep -c 'unknown  *blind .*[ 02468]700$' verdicts)" = 2000
 
@@ -44,13 +42,11 @@ test "$(grep -c ' -5.000000 20V 1500 4.990000 20V 1499 186000 250 0 63750 0$' ta
 
 # Zero some of the middle, and compare every count that's left with the old command's.
 dd if=/dev/zero of=large.arl bs=1000 seek=3000 count=5 conv=notrunc 2> /dev/null
-code=0
-"$PROGRAM" samples large.arl > samples.csv 2> err || code=$?
-test "$code" = 1
+expect_exit 1 "$PROGRAM" samples large.arl
+mv out samples.csv
 test "$(grep -c 'damage at byte' err)" = 1
-code=0
-./arltool unpack < large.arl > listing 2> err || code=$?
-test "$code" = 1
+expect_exit 1 ./arltool unpack < large.arl
+mv out listing
 test "$(grep -cx damage listing)" = 1
 tail -n +2 listing | grep -vx damage | tr ' ' '\n' | cut -d ']' -f 2 > old_counts
 tail -n +2 samples.csv | cut -d , -f 3 | cmp - old_counts

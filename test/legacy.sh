@@ -1,8 +1,6 @@
 #!/bin/sh
 # Tests the old C command by itself.
-set -eu
-project=$(dirname "$0")/..
-cc -O2 -Wall -Wextra -Werror -o arltool "$project"/legacy/*.c
+. "$(dirname "$0")/helpers.sh"
 
 # FORMAT.md, worked by hand. The words are 800 002 ffd 123 801, and gzip supplies the checksum.
 printf '\245\132\000\007\001\002\000\000\000\000\000\005\200\000\002\377\321\043\200\020' > checked
@@ -21,33 +19,25 @@ printf '\nrun 7 channels 1 settling 2\r\n\t[2V,-3] 291 \r\n\r\n-2047\n \t\r' | .
 ./arltool pack < ramp.txt > ramp.arl
 ./arltool unpack < ramp.arl | cmp - ramp.txt
 sed '2,64d; 65s/.*/damage/' ramp.txt > rest.txt
-code=0
-tail -c +6 ramp.arl | ./arltool unpack > out 2> err || code=$?
-test "$code" = 1
+tail -c +6 ramp.arl | expect_exit 1 ./arltool unpack
 cmp out rest.txt
 
 # A full disk doesn't hide the damage.
 if [ -e /dev/full ]; then
-  code=0
-  tail -c +6 ramp.arl | ./arltool unpack > /dev/full 2> err || code=$?
-  test "$code" = 1
+  tail -c +6 ramp.arl | expect_exit 1 sh -c './arltool unpack > /dev/full'
   printf 'arltool: %s\n' 'the file is damaged' "can't write the output" | cmp - err
 fi
 
 for frame in '1' '1 2048' '1 -2048' '[3V,0]1 1' '[2V,2048]1 1' '[2V,0 1 1' '1 x'; do
-  if printf 'run 1 channels 2 settling 0\n%s\n' "$frame" | ./arltool pack > out 2> err; then
-    echo "packed the bad frame $frame"
-    exit 1
-  fi
+  subject="the frame $frame"
+  printf 'run 1 channels 2 settling 0\n%s\n' "$frame" | expect_exit 1 ./arltool pack
   grep -q '^arltool: ' err
 done
 
 # If a short line took its sample from the next one, channel 1's 20 mV would be 200 V on channel 2.
+subject='a listing whose lines lack a sample'
 printf 'run 1 channels 2 settling 0\n[20mV,0]1 [200V,0]1\n2000\n2000\n' > short.txt
-if ./arltool pack < short.txt > out 2> err; then
-  echo "packed a listing whose lines lack a sample"
-  exit 1
-fi
+expect_exit 1 ./arltool pack < short.txt
 
 # Try every way to put nothing, a space or a new line before each of four samples. Only the layout
 # with a line for each frame may be packed, and it has to come back as it was.

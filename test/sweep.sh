@@ -1,22 +1,14 @@
 #!/bin/sh
 # Tests that many short windows take the built program, $PROGRAM, about as long as one long one.
-set -eu
-cc -O2 -o arltool "$(dirname "$0")/.."/legacy/*.c
-
-fail() {
-  echo "$subject: $1"
-  exit 1
-}
+. "$(dirname "$0")/helpers.sh"
 
 # Checks steady.arl against the file limits, and expects this exit code and these tallies. It sets
 # `ms` to the processor time that took, which other work on the machine affects less than the clock.
 time_check() {
   (
-    code=0
-    "$PROGRAM" check steady.arl limits > verdicts || code=$?
+    expect_exit "$1" "$PROGRAM" check steady.arl limits
     times > spent
-    [ "$code" = "$1" ] || fail "it exited with $code"
-    grep -qxF "$2" verdicts || fail "$(tail -n 2 verdicts)"
+    expect_line out "$2"
   )
   ms=$(awk -F '[ms ]+' 'NR == 2 { printf "%d", (($1 + $3) * 60 + $2 + $4) * 1000 }' spent)
 }
@@ -51,7 +43,7 @@ expect_quick_layout() {
   subject="limits on channel $1 from $2 to $3"
   seq 0 79999 | awk "{ n = \$1; first = $2; print n, $1, 0, 1, first, $3, 0 }" > limits
   expect_quick "$4" "$5"
-  awk 'NR > 1 && NR <= 80001 && $1 != NR - 2 { exit 1 }' verdicts || fail "the rows are out of order"
+  awk 'NR > 1 && NR <= 80001 && $1 != NR - 2 { exit 1 }' out || fail "the rows are out of order"
 }
 
 passed='80000 passed, 0 failed, 0 unknown.'
