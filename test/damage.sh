@@ -1,14 +1,6 @@
 #!/bin/sh
-# Tests what the old command makes of damage, beside the built program, $PROGRAM.
+# Tests what the old command makes of damaged logger files, beside the built program, $PROGRAM.
 . "$(dirname "$0")/helpers.sh"
-
-# Packs the file listing, and expects a refusal with this message that leaves no healthy file.
-expect_refused() {
-  expect_exit 1 ./arltool pack < listing
-  expect_line err "arltool: $1"
-  mv out packed.arl
-  expect_exit 1 "$PROGRAM" peaks packed.arl
-}
 
 # These two take a logger file, and a file with the listing that it should have.
 expect_healthy() {
@@ -41,9 +33,9 @@ flipped() {
   tail -c +$(($2 + 2)) "$1"
 }
 
-heading='run 7 channels 1 settling 0'
-{ echo '[200V,0]50'; yes 50 | head -n 63; echo '[20mV,0]2000'; yes 2000 | head -n 65; } > frames
-{ echo "$heading"; cat frames; } > good.txt
+three_block_listing > good.txt
+heading=$(head -n 1 good.txt)
+tail -n +2 good.txt > frames
 ./arltool pack < good.txt > good.arl
 
 # This flips a bit in the block that switches to 20mV. On the old range, 2000 would be 200 V.
@@ -176,69 +168,3 @@ for front in nothing first; do
   done
 done
 [ "$healthy" = 9 ] || fail "$healthy files were healthy"
-
-# Prints good.txt with an extra line after this many of its own. The line is a format for printf.
-with_line() {
-  subject="the line '$2' after $1 others"
-  head -n "$1" good.txt
-  printf "$2\n"
-  tail -n +$(($1 + 1)) good.txt
-}
-
-# A listing is refused wherever the bad line is: at either end, or in or between blocks.
-for lines in 0 1 2 64 65 66 129 131; do
-  for line in 'damage' ' \tdamage \r' 'x\ndamage' '\000\ndamage'; do
-    with_line "$lines" "$line" > listing
-    expect_refused 'the listing is of a damaged file'
-  done
-
-  for line in 'x' '1 1' '2048' '1-1' '[3V,0]1' '[2V,0]' '\000' 'damages' "$heading\n$heading"; do
-    with_line "$lines" "$line" > listing
-    expect_exit 1 ./arltool pack < listing
-    if grep -q damage err; then fail "pack said: $(cat err)"; fi
-    mv out packed.arl
-    expect_exit 1 "$PROGRAM" peaks packed.arl
-  done
-done
-
-subject='a damage line with no end'
-{ cat good.txt; printf damage; } > listing
-expect_refused 'the listing is of a damaged file'
-
-# README.md's listing ends with 503 and an LF. Cut to 50, that would be a rail at 0.49 V.
-bench=$project/examples/bench.txt
-for lost in 2 1; do
-  subject="README.md's listing without its last $lost bytes"
-  head -c $(($(wc -c < "$bench") - lost)) "$bench" > listing
-  expect_refused 'the listing is cut short'
-done
-
-subject='spaces after the last LF'
-{ cat "$bench"; printf '  '; } > listing
-expect_exit 0 ./arltool pack < listing
-./arltool pack < "$bench" | cmp - out || fail "they made a difference"
-
-subject='a damage line in a listing that is cut'
-{ echo "$heading"; echo damage; printf 50; } > listing
-expect_refused 'the listing is of a damaged file'
-
-# Cut a listing at every byte after its first: in the heading, markers, numbers, spaces and line
-# ends, and on both sides of a block's edge. What's packed has to be whole lines of the original.
-{
-  printf 'run 17 channels 2 settling 12\r\n[200mV,-13]1024 [2V,0]-503 \r\n\r\n'
-  yes '1 2' | head -n 62
-  printf '2047\t-2047\n \t\n  [20V,10]-15 503\n'
-} > whole.txt
-
-for size in $(seq "$(wc -c < whole.txt)"); do
-  subject="a listing that's cut to $size bytes"
-  head -c "$size" whole.txt > listing
-  head -n "$(wc -l < listing)" whole.txt > lines.txt
-  if [ "$(wc -w < listing)" = "$(wc -w < lines.txt)" ]; then
-    expect_exit 0 ./arltool pack < listing
-    ./arltool unpack < out > unpacked
-    tr -d '\r' < lines.txt | awk 'NF { $1 = $1; print }' | diff - unpacked || fail "it changed"
-  else
-    expect_refused 'the listing is cut short'
-  fi
-done

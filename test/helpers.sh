@@ -31,3 +31,20 @@ expect_text() {
 expect_line() {
   grep -qxF -- "$2" "$1" || fail "expected the line '$2' in $1, which ends: $(tail "$1")"
 }
+
+# Packs the file listing, and expects a refusal with this message that leaves no healthy file.
+expect_refused() {
+  expect_exit 1 ./arltool pack < listing
+  expect_line err "arltool: $1"
+  mv out packed.arl
+  expect_exit 1 "$PROGRAM" peaks packed.arl
+}
+
+# Prints a listing of 130 frames, which switches from 200V to 20mV at the start of its second block.
+three_block_listing() {
+  echo 'run 7 channels 1 settling 0'
+  echo '[200V,0]50'
+  yes 50 | head -n 63
+  echo '[20mV,0]2000'
+  yes 2000 | head -n 65
+}
