@@ -105,6 +105,9 @@ pub fn Survey.length(self) -> Size? { @sequence.length }
 
 // How many limits got this verdict.
 pub fn Survey.tally(self, verdict: Verdict) -> Size {
+  // So a command that has no limits never exits as if one had failed, or were unknown.
+  claim result <= @panel.judges.size
+
   @panel.judges.count(judge => judge.verdict(@length()) == verdict)
 }
 
