@@ -18,10 +18,8 @@ These are the ones that README.md, FORMAT.md and SPEC.md don't give.
 
 ### Samples
 - Each sample has one status: no range if that applies, or else clipped, or else unsettled, or else measured.
-- A channel with no first marker isn't damage. Its samples have no range until it gets one.
-- A channel's first marker in the file is a switch.
+- A channel that has no first marker isn't damage.
 - A marker that repeats the range in force sets the zero correction, and neither starts nor ends settling.
-- A sample is clipped by its raw count, before the zero correction.
 - The settling time starts with the sample that follows the marker, and clipped samples count toward it.
 - A channel with nothing measured shows `-` for its peaks.
 
@@ -37,7 +35,7 @@ These are the ones that README.md, FORMAT.md and SPEC.md don't give.
 - Frames keep their original numbers after damage. An empty file is damaged, since it has no last block.
 
 ### Limits
-- A settled clip is part of a spell, whether or not it fails the limit.
+- A clipped sample that fails a limit is still part of a spell.
 - If the frame after a settled clip is missing or has no range, the reason is `blind`, at the spell's first frame.
 - A missing frame or a sample with no range ends a spell. Skipped bytes alone don't, if no frame was lost and the next sample states its range.
 - The recording's last frame, for `end`, follows from its last block's number and size. If that block is empty and the one before it was lost, the last frame is a missing one.
